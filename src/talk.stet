@@ -1,0 +1,107 @@
+// Handles one connection: it runs each line as a command, and sends what's in the client's outbox.
+import net
+import shared_state
+import tasks
+import server/listener
+import ./command { Command }
+import ./hall { ClientId, Shared }
+
+const max_line_size = 256
+const unseated_timeout = 10m
+const welcome = "Welcome to Two Dumpling Queues! Type: join ROOM NAME, or help"
+
+pub const options: listener.Options = listener.Options {
+  shutdown_timeout: 4s,
+  files_per_connection: 0,
+  memory_per_connection: 160 << 10,  // A full outbox, and another that's being sent.
+  limits: tasks.Limits { cpu: :per_slice(10s), memory: 4 << 20 },
+}
+
+// However the connection ends, even in a panic, its Session is dropped, and that frees its seat.
+unique type Session { id: ClientId } cleanup disconnect(id)
+
+fn disconnect(id: ClientId) {
+  shared_state.change(Shared, (state, tx) => state.disconnect(edit tx, id))
+}
+
+pub fn handle_connection(edit connection: listener.Connection) {
+  session = Session { id: shared_state.change(Shared, (state, _) => state.connect()) }
+  tell(session.id, welcome)
+  var has_sent_command = false
+  loop {
+    line = next_line(edit connection, session.id) else return
+    if line.trim().is_empty() { continue }
+    request = command.parse(line) catch bad {
+      match bad {
+        :misused(advice) => refuse(session.id, advice)
+        :unknown if has_sent_command => refuse(session.id, "That isn't a command. Type: help")
+        // This client may be speaking some other protocol.
+        :unknown => return connection.send("No: That isn't a command. Reconnect, and type: help\n")
+      }
+
+      continue
+    }
+
+    has_sent_command = true
+    run(session.id, request) catch refused { refuse(session.id, refused.reason) }
+    if request is :quit {
+      _ = send_outbox(edit connection, session.id)
+      return
+    }
+  }
+}
+
+// Sends the client's messages until it types a line. Returns none if it has fallen too far behind.
+fn next_line(edit connection: listener.Connection, id: ClientId) -> List<u8>? {
+  while send_outbox(edit connection, id) {
+    // A seated player may be waiting for others. TCP keepalive drops one whose machine has gone.
+    is_seated = shared_state.read(Shared, state => state.is_seated(id))
+    connection.idle_timeout = if is_seated { forever } else { unseated_timeout }
+    connection.mark_idle()
+    line = connection.read_line_or(
+      max_line_size,
+      hall.output_signal(id),
+      () => shared_state.read(Shared, state => state.has_output(id)),
+    ) catch :too_long {
+      connection.skip_line()
+      refuse(id, "That line is too long.")
+      continue
+    }
+
+    if line is not none { return line }
+  }
+
+  none
+}
+
+// Returns false if the connection has to end.
+fn send_outbox(edit connection: listener.Connection, id: ClientId) -> Bool {
+  outbox = shared_state.change(Shared, (state, _) => state.take_outbox(id))
+  connection.send(outbox.text)
+  not outbox.is_last
+}
+
+fn run(id: ClientId, request: Command) {
+  shared_state.change(Shared, (state, tx) => match request {
+    :join(room, player) => state.join(edit tx, id, room, player)
+    :leave => state.leave(edit tx, id)
+    :help => state.tell(edit tx, id, command.help)
+    :quit => state.tell(edit tx, id, "Goodbye.")
+  })
+}
+
+fn tell(id: ClientId, message: Str) {
+  shared_state.change(Shared, (state, tx) => state.tell(edit tx, id, message))
+}
+
+fn refuse(id: ClientId, reason: Str) { tell(id, "No: {reason}") }
+
+// The listener calls this whenever a connection ends, unless handle_connection returned normally.
+pub fn send_goodbye(socket: net.Conn, reason: listener.EndReason) {
+  match reason {
+    :full => _ = Net.write(socket, "The market is full. Try again later.\n")
+    :draining => _ = Net.write(socket, "The server is shutting down. Goodbye.\n")
+    :idle => _ = Net.write(socket, "You've been silent for too long. Goodbye.\n")
+    :too_long | :stopped(_) | :closed | :aborted => {}
+  }
+}
