@@ -1,6 +1,6 @@
 // One market day: two queues, the carts that they lead to, and who has been served.
-import ./customer { Customer, Dumpling, are_parent_and_child }
-import ./queue { Place, is_together }
+import ./customer { Customer, Dumpling, Name, are_parent_and_child }
+import ./queue { Place, find_separated, head, head_size, is_together, tail }
 
 pub type Side = a | b
 
@@ -9,6 +9,9 @@ pub data Lane { stock: List<Dumpling>, queue: List<Place> = [] }
 
 // A customer's moment at a cart. They leave afterward, even if they bought nothing.
 pub data Visit { side: Side, customer: Customer, bought: Dumpling? }
+
+// Why the market refuses a move.
+pub type Objection = separates(Customer) | not_waiting(Name) | not_friends | already_there
 
 pub type Market {
   pub readonly lanes: [Lane; 2],
@@ -19,6 +22,9 @@ pub type Market {
   claim every person: Customer {
     places_held(@lanes[0].queue, @lanes[1].queue, person) + @served.count_of(person)
       == Int(@crowd.has(person))
+  }
+  claim every one in @crowd {
+    every other in @crowd { one == other or one.name != other.name }
   }
   claim is_together(@lanes[0].queue) and is_together(@lanes[1].queue)
 
@@ -45,12 +51,119 @@ pub fn Market.line_up(edit self, side: Side, person: Customer) {
 }
 
 pub fn Market.line_up_pair(edit self, side: Side, parent: Customer, child: Customer) {
-  require are_parent_and_child(parent, child), not @has_come(parent), not @has_come(child)
+  require are_parent_and_child(parent, child), parent.name != child.name
+  require not @has_come(parent), not @has_come(child)
 
   @crowd.push(parent)
   @crowd.push(child)
   @lanes[Int(side)].queue.push(:customer(parent))
   @lanes[Int(side)].queue.push(:customer(child))
+}
+
+// Every move ends here, so that one which would separate a parent and child changes nothing.
+fn Market.rearrange(edit self, take queues: [List<Place>; 2]) fails Objection {
+  proved require every person: Customer {
+    places_held(queues[0], queues[1], person)
+      == places_held(@lanes[0].queue, @lanes[1].queue, person)
+  }
+
+  for line in queues {
+    if find_separated(line) is some(person) { fail Objection.separates(person) }
+  }
+
+  @lanes[0].queue = queues[0]
+  @lanes[1].queue = queues[1]
+}
+
+// Nothing but the queues differs.
+spec fn is_only_rearranged(before: Market, after: Market) -> Bool {
+  after.crowd == before.crowd
+    and after.served == before.served
+    and every at in 0..2 { after.lanes[at].stock == before.lanes[at].stock }
+}
+
+spec fn has_parent_at(line: [Place], at: Int) -> Bool {
+  0 <= at < line.size and line[at] is :customer(person) and person.kin is :parent_of(_)
+}
+
+// A parent's child stands in the parent's own queue, and so can't be first in the other's tail.
+proof fn splice_strands_parent(market: Market, side: Int) {
+  require 0 <= side <= 1
+
+  spec one = market.lanes[side].queue
+  spec other = market.lanes[1 - side].queue
+  claim if has_parent_at(one, head_size - 1) { not is_together(head(one) + tail(other)) }
+
+  if has_parent_at(one, head_size - 1) {
+    prove (head(one) + tail(other))[head_size - 1] == one[head_size - 1]
+    if other.size > head_size
+        and one[head_size] is :customer(child)
+        and other[head_size] is :customer(stranger) {
+      prove one.count_of(:customer(child)) > 0 and other.count_of(:customer(stranger)) > 0
+      prove market.crowd.has(child) and market.crowd.has(stranger)
+      prove child.name != stranger.name
+    }
+  }
+}
+
+// Sends everyone behind the crossing to the other cart.
+pub fn Market.swap_tails(edit self) fails Objection {
+  spec old_a = old @lanes[0].queue
+  spec old_b = old @lanes[1].queue
+  claim fails == (has_parent_at(old_a, head_size - 1) or has_parent_at(old_b, head_size - 1))
+  claim if fails { self == old self }
+  claim is_only_rearranged(old self, self)
+  claim if succeeds {
+    @lanes[0].queue == head(old_a) + tail(old_b) and @lanes[1].queue == head(old_b) + tail(old_a)
+  }
+
+  a = @lanes[0].queue
+  b = @lanes[1].queue
+  proof splice_strands_parent(self, 0)
+  proof splice_strands_parent(self, 1)
+  @rearrange([head(a) + tail(b), head(b) + tail(a)])
+}
+
+fn Market.find_waiting(self, name: Name) -> Customer fails Objection {
+  @crowd.first_where(person => person.name == name and not @served.has(person))
+    else fail Objection.not_waiting(name)
+}
+
+// Returns the lane that a waiting customer is in, and their index in its queue.
+fn locate(queues: [List<Place>; 2], person: Customer) -> (Int, Int) {
+  if queues[0].find(:customer(person)) is some(at) { return (0, at) }
+  (1, queues[1].find(:customer(person)) else panic("a waiting customer is in a queue"))
+}
+
+spec fn is_right_behind(line: [Place], guest: Name, host: Name) -> Bool {
+  any at in 1..line.size {
+    line[at - 1] is :customer(ahead)
+      and ahead.name == host
+      and line[at] is :customer(behind)
+      and behind.name == guest
+  }
+}
+
+// The guest leaves their place, in either queue, and cuts in right behind their friend.
+pub fn Market.invite(edit self, guest_name: Name, host_name: Name) fails Objection {
+  claim if fails { self == old self }
+  claim is_only_rearranged(old self, self)
+  claim if succeeds {
+    is_right_behind(@lanes[0].queue, guest_name, host_name)
+      or is_right_behind(@lanes[1].queue, guest_name, host_name)
+  }
+
+  guest = @find_waiting(guest_name)
+  host = @find_waiting(host_name)
+  if guest == host or guest.club != host.club { fail Objection.not_friends }
+
+  var queues = [@lanes[0].queue, @lanes[1].queue]
+  (from_lane, from) = locate(queues, guest)
+  _ = queues[from_lane].remove(from)
+  (to_lane, host_at) = locate(queues, host)
+  if (to_lane, host_at + 1) == (from_lane, from) { fail Objection.already_there }
+  queues[to_lane].insert(host_at + 1, :customer(guest))
+  @rearrange(queues)
 }
 
 spec fn count_left(kind: Dumpling, stock: [Dumpling], visits: [Visit]) -> Int {

@@ -68,3 +68,52 @@ test "the day goes on while either cart has something that a waiting customer li
   expect market.waiting() == [single(:cora)]
   expect market_of("", "").is_over()
 }
+
+fn Market.both(self) -> Text { "{@names(:a)} | {@names(:b)}" }
+
+test "a swap trades the tails, with any pair that's wholly on one side of the crossing" {
+  var market = market_of("ada mei+kit bao cora", "dev eli fen lin+nia gus")
+  market.swap_tails()
+  expect market.both() == "ada mei kit lin nia gus | dev eli fen bao cora"
+}
+
+test "a tail that's sent to a short queue walks up to its end" {
+  var market = market_of("ada bao cora dev eli", "fen")
+  market.swap_tails()
+  expect market.both() == "ada bao cora | fen dev eli"
+}
+
+test "a swap is refused while a parent and child are astride the crossing" {
+  other = each("", "dev eli fen gus", "dev eli lin+nia")
+  before = each(market_of("ada bao mei+kit", other), market_of(other, "ada bao mei+kit"))
+  var market = copy before
+  expect market.swap_tails() fails :separates(_)
+  expect market == before
+}
+
+test "a friend cuts in from ahead, from behind or from the other queue" {
+  var market = market_of("ada bao cora", "dev mei+kit")
+  market.invite(:cora, :ada)
+  expect market.both() == "ada cora bao | dev mei kit"
+  market.invite(:ada, :cora)
+  expect market.both() == "cora ada bao | dev mei kit"
+  market.invite(:ada, :kit)
+  expect market.both() == "cora bao | dev mei kit ada"
+}
+
+test "nobody cuts in between a parent and child, and neither leaves the other" {
+  (guest, host) = each((Name.ada, Name.mei), (:mei, :dev), (:kit, :dev), (:mei, :kit), (:kit, :lin))
+  var market = market_of("ada mei+kit", "dev lin+nia")
+  expect market.invite(guest, host) fails :separates(_)
+  expect market == market_of("ada mei+kit", "dev lin+nia")
+}
+
+test "an invitation needs two waiting friends, and has to move one" {
+  var market = market_of("ada bao cora", "zed")
+  _ = market.serve(:a)
+  expect market.invite(:zed, :bao) fails :not_friends
+  expect market.invite(:bao, :bao) fails :not_friends
+  expect market.invite(:ada, :bao) fails :not_waiting(:ada)
+  expect market.invite(:bao, :tao) fails :not_waiting(:tao)
+  expect market.invite(:cora, :bao) fails :already_there
+}

@@ -1,5 +1,5 @@
 // One queue, from its cart backward, and the rule that keeps a parent and child together in it.
-import ./customer { Customer }
+import ./customer { Customer, are_parent_and_child }
 
 pub type Place = customer(Customer)
 
@@ -22,3 +22,30 @@ pub spec fn is_together(queue: [Place]) -> Bool {
     }
   }
 }
+
+// Returns a parent or a child who isn't next to the other, if there is one.
+pub fn find_separated(queue: [Place]) -> Customer? {
+  claim (result is none) == is_together(queue)
+
+  for at, place in queue {
+    :customer(person) = place
+    has_family_near = match person.kin {
+      :alone => true
+      :parent_of(_) =>
+        queue.get(at + 1) is some(:customer(child)) and are_parent_and_child(person, child)
+      :child_of(_) =>
+        queue.get(at - 1) is some(:customer(parent)) and are_parent_and_child(parent, person)
+    }
+
+    if not has_family_near { return person }
+  }
+
+  none
+}
+
+// How many places of each queue are ahead of the crossing.
+pub const head_size = 3
+
+pub fn head(queue: [Place]) -> [Place] { queue[..min(head_size, queue.size)] }
+
+pub fn tail(queue: [Place]) -> [Place] { queue[min(head_size, queue.size)..] }
