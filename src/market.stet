@@ -1,6 +1,6 @@
 // One market day: two queues, the carts that they lead to, and who has been served.
 import ./customer { Customer, Dumpling, Name, are_parent_and_child }
-import ./queue { Place, find_separated, head, head_size, is_together, tail }
+import ./queue { Place, Stool, find_separated, head, head_size, is_together, tail }
 
 pub type Side = a | b
 
@@ -11,7 +11,12 @@ pub data Lane { stock: List<Dumpling>, queue: List<Place> = [] }
 pub data Visit { side: Side, customer: Customer, bought: Dumpling? }
 
 // Why the market refuses a move.
-pub type Objection = separates(Customer) | not_waiting(Name) | not_friends | already_there
+pub type Objection =
+  | separates(Customer)
+  | not_waiting(Name)
+  | not_friends
+  | already_there
+  | no_such_place(first: Int, last: Int)
 
 pub type Market {
   pub readonly lanes: [Lane; 2],
@@ -129,10 +134,10 @@ fn Market.find_waiting(self, name: Name) -> Customer fails Objection {
     else fail Objection.not_waiting(name)
 }
 
-// Returns the lane that a waiting customer is in, and their index in its queue.
-fn locate(queues: [List<Place>; 2], person: Customer) -> (Int, Int) {
-  if queues[0].find(:customer(person)) is some(at) { return (0, at) }
-  (1, queues[1].find(:customer(person)) else panic("a waiting customer is in a queue"))
+// Returns the lane that a customer is in, and their index in its queue, or none if they've left.
+fn locate(queue_a: [Place], queue_b: [Place], person: Customer) -> (Int, Int)? {
+  if queue_a.find(:customer(person)) is some(at) { return (0, at) }
+  (1, try queue_b.find(:customer(person)))
 }
 
 spec fn is_right_behind(line: [Place], guest: Name, host: Name) -> Bool {
@@ -158,11 +163,41 @@ pub fn Market.invite(edit self, guest_name: Name, host_name: Name) fails Objecti
   if guest == host or guest.club != host.club { fail Objection.not_friends }
 
   var queues = [@lanes[0].queue, @lanes[1].queue]
-  (from_lane, from) = locate(queues, guest)
+  (from_lane, from) = locate(queues[0], queues[1], guest) else panic("the guest is waiting")
   _ = queues[from_lane].remove(from)
-  (to_lane, host_at) = locate(queues, host)
+  (to_lane, host_at) = locate(queues[0], queues[1], host) else panic("the host is waiting")
   if (to_lane, host_at + 1) == (from_lane, from) { fail Objection.already_there }
   queues[to_lane].insert(host_at + 1, :customer(guest))
+  @rearrange(queues)
+}
+
+// Puts a stool for the guest at a place behind the crossing, or at the back of a shorter queue.
+// Places are numbered from 1.
+pub fn Market.save_place(edit self, guest_name: Name, side: Side, place: Int, saver: Size)
+    fails Objection {
+  spec before = old @lanes[Int(side)].queue
+  claim if fails { self == old self }
+  claim is_only_rearranged(old self, self) and @lanes[1 - Int(side)] == old @lanes[1 - Int(side)]
+  claim if succeeds {
+    after = @lanes[Int(side)].queue
+    head(before).size < place <= before.size + 1
+      and after.size == before.size + 1
+      and after[..place - 1] == before[..place - 1]
+      and after[place..] == before[place - 1..]
+      and after[place - 1] is :stool(stool)
+      and stool.guest.name == guest_name
+      and stool.saver == saver
+  }
+
+  guest = @find_waiting(guest_name)
+  if guest.kin is not :alone { fail Objection.separates(guest) }
+
+  var queues = [@lanes[0].queue, @lanes[1].queue]
+  edit line = queues[Int(side)]
+  first = head(line).size + 1
+  last = line.size + 1
+  if not (first <= place <= last) { fail Objection.no_such_place(first, last) }
+  line.insert(place - 1, :stool(Stool { guest, saver }))
   @rearrange(queues)
 }
 
@@ -177,15 +212,22 @@ spec fn is_best_left(visit: Visit, stock: [Dumpling], earlier: [Visit]) -> Bool 
   visit.bought is none
 }
 
-// Serves whoever is at the front of a queue. A child is served right after their parent.
+// Serves the front place of a queue. A child is served right after their parent. A stool brings
+// its guest over, and if they've been served already, the cart waits for them in vain.
 pub fn Market.serve(edit self, side: Side) -> List<Visit> {
   spec before = old @lanes[Int(side)]
-  claim @crowd == old @crowd and @lanes[1 - Int(side)] == old @lanes[1 - Int(side)]
+  claim @crowd == old @crowd and @lanes[1 - Int(side)].stock == old @lanes[1 - Int(side)].stock
   claim @served == old @served + result.map(visit => visit.customer)
-  claim if before.queue.first() is some(:customer(first)) {
-    result.size == (if first.kin is :alone { 1 } else { 2 })
-      and result[0].customer == first
+  claim match before.queue.first() {
+    none => result.is_empty()
+    some(:customer(first)) => result.size == (if first.kin is :alone { 1 } else { 2 })
+      and (every at, visit in result { before.queue[at] == :customer(visit.customer) })
       and @lanes[Int(side)].queue == before.queue[result.size..]
+    some(:stool(stool)) => if (old @crowd).has(stool.guest) and not (old @served).has(stool.guest) {
+      result.size == 1 and result[0].customer == stool.guest
+    } else {
+      result.is_empty()
+    }
   }
 
   // Each customer buys the best that's left after those ahead of them have bought.
@@ -197,14 +239,23 @@ pub fn Market.serve(edit self, side: Side) -> List<Visit> {
     @lanes[Int(side)].stock.count_of(kind) == count_left(kind, before.stock, result)
   }
 
-  edit lane = @lanes[Int(side)]
-  if lane.queue.is_empty() { return [] }
-  :customer(first) = lane.queue.remove(0)
-  var visits: List<Visit> = [Visit { side, customer: first, bought: first.buy(edit lane.stock) }]
+  here = Int(side)
+  if @lanes[here].queue.is_empty() { return [] }
+  first = match @lanes[here].queue.remove(0) {
+    :customer(person) => person
+    :stool(stool) => {
+      (lane, at) = locate(@lanes[0].queue, @lanes[1].queue, stool.guest) else return []
+      _ = @lanes[lane].queue.remove(at)
+      stool.guest
+    }
+  }
+
+  edit cart = @lanes[here]
+  var visits: List<Visit> = [Visit { side, customer: first, bought: first.buy(edit cart.stock) }]
   @served.push(first)
   if first.kin is :parent_of(_) {
-    :customer(child) = lane.queue.remove(0)
-    visits.push(Visit { side, customer: child, bought: child.buy(edit lane.stock) })
+    :customer(child) = cart.queue.remove(0) else panic("a child stands behind their parent")
+    visits.push(Visit { side, customer: child, bought: child.buy(edit cart.stock) })
     @served.push(child)
   }
 

@@ -34,6 +34,7 @@ fn Market.names(self, side: Side) -> Text {
   @lane(side).queue
     .map(place => match place {
       :customer(person) => "{person.name.name}"
+      :stool(stool) => "({stool.guest.name.name})"
     })
     .join(" ")
 }
@@ -116,4 +117,38 @@ test "an invitation needs two waiting friends, and has to move one" {
   expect market.invite(:ada, :bao) fails :not_waiting(:ada)
   expect market.invite(:bao, :tao) fails :not_waiting(:tao)
   expect market.invite(:cora, :bao) fails :already_there
+}
+
+test "a guest stays put until their stool reaches a cart, which may be the other one" {
+  var market = market_of("ada bao cora dev", "")
+  market.save_place(:cora, :a, 4, 0)
+  expect market.both() == "ada bao cora (cora) dev | "
+  market.swap_tails()
+  expect market.both() == "ada bao cora | (cora) dev"
+  expect market.sales(:b) == [(:cora, :chive)]
+  expect market.both() == "ada bao | dev"
+}
+
+test "a guest with two stools is served once" {
+  var market = market_of("ada bao", "")
+  market.save_place(:bao, :b, 1, 0)
+  market.save_place(:bao, :b, 2, 1)
+  expect market.sales(:b) == [(:bao, :chive)]
+  expect market.sales(:b) == []
+  expect market.both() == "ada | "
+}
+
+test "a place is saved behind the crossing, and no further than the end of the queue" {
+  var market = market_of("ada bao cora dev", "eli")
+  place = each(Int.min_value(), 0, 3, 6, Int.max_value())
+  expect market.save_place(:eli, :a, place, 0) fails :no_such_place(4, 5)
+  market.save_place(:eli, :a, 5, 0)
+  expect market.names(:a) == "ada bao cora dev (eli)"
+}
+
+test "a stool can't go between a parent and child, or be for one of them" {
+  (guest, place) = each((Name.ada, 4), (:mei, 5), (:kit, 5))
+  var market = market_of("ada bao mei+kit", "")
+  expect market.save_place(guest, :a, place, 0) fails :separates(_)
+  expect market == market_of("ada bao mei+kit", "")
 }

@@ -1,7 +1,11 @@
 // One queue, from its cart backward, and the rule that keeps a parent and child together in it.
 import ./customer { Customer, are_parent_and_child }
 
-pub type Place = customer(Customer)
+// A saved place. Its guest stays where they are until it reaches a cart, and then comes over.
+// `saver` is the seat of the player who put it there.
+pub data Stool { guest: Customer, saver: Size } where guest.kin is :alone
+
+pub type Place = customer(Customer) | stool(Stool)
 
 pub spec fn is_pair(ahead: Place, behind: Place) -> Bool {
   ahead is :customer(parent)
@@ -14,6 +18,7 @@ pub spec fn is_pair(ahead: Place, behind: Place) -> Bool {
 pub spec fn is_together(queue: [Place]) -> Bool {
   every at, place in queue {
     match place {
+      :stool(_) => true
       :customer(person) => match person.kin {
         :alone => true
         :parent_of(_) => at + 1 < queue.size and is_pair(place, queue[at + 1])
@@ -28,7 +33,7 @@ pub fn find_separated(queue: [Place]) -> Customer? {
   claim (result is none) == is_together(queue)
 
   for at, place in queue {
-    :customer(person) = place
+    :customer(person) = place else continue
     has_family_near = match person.kin {
       :alone => true
       :parent_of(_) =>
