@@ -1,0 +1,198 @@
+// A whole game: hands, turns, scores and days. Its secrets are private to this module.
+import random { Rng }
+import ./customer { Name }
+import ./deal { PlayerCount, max_players, min_players }
+import ./market { Market, Objection, Side, Visit }
+
+pub const first_choice_points = 3
+pub const second_choice_points = 1
+const copies_in_deck = 8
+
+pub type Seat = Size
+pub type Card = swap | save | invite
+
+pub type Move =
+  | swap
+  | save(guest: Name, side: Side, place: Int)
+  | invite(guest: Name, host: Name)
+  | discard(Card)
+
+pub type Refusal = game_over | not_your_turn | no_card(Card) | objection(Objection)
+
+// A move as everyone sees it, which leaves out who a place is saved for.
+pub type Action =
+  | swapped
+  | saved(side: Side, place: Int)
+  | invited(guest: Name, host: Name)
+  | discarded(Card)
+
+// What one cart did after a move. `stool_of` is set if a stool was at its front.
+pub data Service { side: Side, stool_of: Seat?, visits: List<Visit> }
+
+// A relative who has been served, and so is no longer a secret.
+pub data Credit { seat: Seat, relative: Name, points: Int }
+
+// `unserved` has each player's relatives who were still in line.
+pub data DayEnd { day: Int, unserved: List<List<Name>> }
+
+// All that the whole room learns from a turn.
+pub data Turn {
+  seat: Seat,
+  action: Action,
+  services: [Service; 2],
+  credits: List<Credit>,
+  day_end: DayEnd?,
+}
+
+type Player { hand: List<Card>, relatives: List<Name>, score: Int = 0 }
+
+pub type Game {
+  players: List<Player>,
+  market: Market,
+  rng: Rng,
+  deck: List<Card> = [],
+  day: Int = 1,
+  pub readonly turn: Seat? = 0,  // This is none once the game is over.
+} where min_players <= players.size <= max_players
+
+pub fn Game.new(seed: i128, player_count: PlayerCount) -> Game {
+  var rng = random.new(seed)
+  first_day = deal.deal(edit rng, player_count)
+  players = first_day.families.map(relatives => Player { hand: copy Card.all[..], relatives })
+  Game { players, market: first_day.market, rng }
+}
+
+table card_for(move: Move) -> Card {
+  :swap          => :swap
+  :save(..)      => :save
+  :invite(..)    => :invite
+  :discard(card) => card
+}
+
+// What a player with these relatives deserves for these visits.
+spec fn earned(relatives: [Name], visits: [Visit]) -> Int {
+  visits.sum(visit => {
+    if not relatives.has(visit.customer.name) { return 0 }
+    if visit.bought is none {
+      0
+    } else if visit.bought == visit.customer.first_choice {
+      3
+    } else {
+      1
+    }
+  })
+}
+
+// Makes a move, has both carts serve, and passes the turn on.
+pub fn Game.play(edit self, seat: Seat, move: Move) -> Turn fails Refusal {
+  claim if fails { identical(self, old self) }
+  claim if succeeds {
+    old @turn == seat and (old @players)[seat].hand.has(card_for(move))
+  }
+
+  // A player whose move is refused can always discard.
+  claim if move is :discard(card) and old @turn == seat and (old @players)[seat].hand.has(card) {
+    succeeds
+  }
+
+  claim @players.size == old @players.size
+  claim if succeeds {
+    every at, player in old @players {
+      @players[at].score
+        == player.score
+          + earned(player.relatives, result.services[0].visits + result.services[1].visits)
+    }
+  }
+
+  turn = @turn else fail Refusal.game_over
+  if seat != turn { fail Refusal.not_your_turn }
+  card = card_for(move)
+  in_hand = @players[seat].hand.find(card) else fail Refusal.no_card(card)
+  action = act(edit @market, seat, move) catch objection { fail Refusal.objection(objection) }
+
+  @players[seat].hand[in_hand] = draw(edit @deck, edit @rng)
+  services = [serve(edit @market, :a), serve(edit @market, :b)]
+  credits = score(edit @players, services[0].visits + services[1].visits)
+  @turn = (seat + 1) % @players.size
+  day_end = if @market.is_over() { @end_day() } else { none }
+  Turn { seat, action, services, credits, day_end }
+}
+
+fn act(edit market: Market, seat: Seat, move: Move) -> Action fails Objection {
+  match move {
+    :swap => {
+      market.swap_tails()
+      :swapped
+    }
+    :save(guest, side, place) => {
+      market.save_place(guest, side, place, seat)
+      :saved(side, place)
+    }
+    :invite(guest, host) => {
+      market.invite(guest, host)
+      :invited(guest, host)
+    }
+    :discard(card) => :discarded(card)
+  }
+}
+
+fn draw(edit deck: List<Card>, edit rng: Rng) -> Card {
+  if deck.is_empty() {
+    for card in Card.all { deck.grow_by(copies_in_deck, card) }
+    rng.shuffle(edit deck)
+  }
+
+  deck.pop() else panic("the deck has just been refilled")
+}
+
+fn serve(edit market: Market, side: Side) -> Service {
+  front = market.lane(side).queue.first()
+  stool_of: Seat? = if front is some(:stool(stool)) { stool.saver } else { none }
+  Service { side, stool_of, visits: market.serve(side) }
+}
+
+fn points_for(visit: Visit) -> Int {
+  bought = visit.bought else return 0
+  if bought == visit.customer.first_choice { first_choice_points } else { second_choice_points }
+}
+
+fn score(edit players: [Player], visits: [Visit]) -> List<Credit> {
+  claim every at, player in old players {
+    players[at] == Player { ..player, score: players[at].score }
+      and players[at].score == player.score + earned(player.relatives, visits)
+  }
+
+  var credits = List<Credit>()
+  for seat in 0..players.size {
+    for visit in visits {
+      if not players[seat].relatives.has(visit.customer.name) { continue }
+      players[seat].score += points_for(visit)
+      credits.push(Credit { seat, relative: visit.customer.name, points: points_for(visit) })
+    }
+  }
+
+  credits
+}
+
+// There's a day for each player, so that each goes first once.
+fn Game.end_day(edit self) -> DayEnd {
+  waiting = @market.waiting().map(person => person.name)
+  unserved = @players.map(player => player.relatives.filter(name => waiting.has(name)))
+  day_end = DayEnd { day: @day, unserved }
+  if @day == @players.size {
+    @turn = none
+    return day_end
+  }
+
+  next_day = deal.deal(edit @rng, @players.size)
+  @market = next_day.market
+  for seat, edit player in @players { player.relatives = next_day.families[seat] }
+  @turn = @day
+  @day += 1
+  day_end
+}
+
+pub fn Game.winners(self) -> List<Seat> {
+  best = @players.map(player => player.score).max()
+  List.filled_by(@players.size, seat => Seat(seat)).filter(seat => @players[seat].score == best)
+}

@@ -1,0 +1,93 @@
+import ./customer { Customer }
+
+// Everyone likes pork and then chive. Ada is seat 0's relative, Bao and Cora are seat 1's, and Dev
+// is a stranger.
+fn small_game() -> Game {
+  var market = Market.new([:pork, :chive, :chive], [:lamb])
+  pork_lover = Customer { name: :ada, first_choice: :pork, second_choice: :chive, club: :chess }
+  market.line_up(:a, pork_lover)
+  market.line_up(:a, Customer { ..pork_lover, name: :bao })
+  market.line_up(:a, Customer { ..pork_lover, name: :dev })
+  market.line_up(:b, Customer { ..pork_lover, name: :cora })
+
+  var game = Game(1, 2)
+  game.market = market
+  game.players[0].relatives = [:ada]
+  game.players[1].relatives = [:bao, :cora]
+  game
+}
+
+fn Game.scores(self) -> List<Int> { @players.map(player => player.score) }
+
+fn Game.discard_any(edit self) -> Turn {
+  seat = @turn else panic("the game is over")
+  @play(seat, :discard(@players[seat].hand[0]))
+}
+
+test "a first choice scores 3, a second 1, and a stranger or an empty hand nothing" {
+  var game = small_game()
+  expect game.discard_any().credits == [
+    Credit { seat: 0, relative: :ada, points: 3 },
+    Credit { seat: 1, relative: :cora, points: 0 },
+  ]
+  expect game.discard_any().credits == [Credit { seat: 1, relative: :bao, points: 1 }]
+  expect game.discard_any().credits == []
+  expect game.scores() == [3, 1]
+  expect game.winners() == [0]
+}
+
+test "a day that sells out shows who was left, and the next player opens a new one" {
+  var game = small_game()
+  game.players[1].relatives = [:dev]
+  _ = game.play(0, :invite(:cora, :ada))
+  _ = game.discard_any()
+  expect game.discard_any().day_end == DayEnd { day: 1, unserved: [[], [:dev]] }
+  expect game.day == 2 and game.turn == 1 and game.market.served == []
+}
+
+test "a move needs the turn and the card, and only that card is replaced" {
+  var game = small_game()
+  game.players[0].hand = [:save, :invite, :save]
+  game.deck = [:swap]
+  expect game.play(1, :swap) fails :not_your_turn
+  expect game.play(0, :swap) fails :no_card(:swap)
+  expect game.play(0, :invite(:bao, :ada)) fails :objection(:already_there)
+  expect game.play(0, :invite(:dev, :ada)).action == :invited(:dev, :ada)
+  expect game.players[0].hand == [:save, :swap, :save]
+  expect game.turn == 1
+}
+
+expect Game(1, 3).winners() == [0, 1, 2]
+
+fn Game.random_move(self, edit rng: Rng) -> Move {
+  names = rng.sample(@market.crowd, 2).map(person => person.name)
+  match rng.below(20) {
+    0 => :discard(Card.all[rng.below(3)])
+    1 => :swap
+    2..=9 => :save(names[0], Side.all[rng.below(2)], rng.below(9))
+    else => :invite(names[0], names[1])
+  }
+}
+
+test "a game of random moves ends, with a day opened by each player" (
+  seed: Int,
+  player_count: PlayerCount,
+) {
+  var game = Game(seed, player_count), rng = random.stream(seed, 1)
+  var openers: List<Seat> = [0], credited = List.filled(player_count, 0), turns = 0
+  while game.turn is some(seat) {
+    turn = game.play(seat, game.random_move(edit rng)) catch _ { continue }
+    turns += 1
+    expect turns <= 60 * player_count
+    for credit in turn.credits { credited[credit.seat] += credit.points }
+    if turn.day_end is none {
+      expect game.turn == (seat + 1) % player_count
+    } else if game.turn is some(opener) {
+      openers.push(opener)
+    }
+  }
+
+  expect openers == List.filled_by(player_count, seat => Seat(seat))
+  expect game.scores() == credited
+  expect game.play(0, :swap) fails :game_over
+}
