@@ -1,8 +1,9 @@
 // A whole game: hands, turns, scores and days. Its secrets are private to this module.
 import random { Rng }
-import ./customer { Name }
+import ./customer { Customer, Dumpling, Name }
 import ./deal { PlayerCount, max_players, min_players }
-import ./market { Market, Objection, Side, Visit }
+import ./market { Lane, Market, Objection, Side, Visit }
+import ./queue { Place }
 
 pub const first_choice_points = 3
 pub const second_choice_points = 1
@@ -42,6 +43,22 @@ pub data Turn {
   services: [Service; 2],
   credits: List<Credit>,
   day_end: DayEnd?,
+}
+
+// A place as one player sees it. Only their own stools show a guest.
+pub type SeenPlace = customer(Customer) | own_stool(guest: Name) | stool(saver: Seat)
+
+pub data SeenLane { stock: List<Dumpling>, queue: List<SeenPlace> }
+
+// All that one player may know.
+pub data View {
+  seat: Seat,
+  day: Int,
+  turn: Seat?,
+  scores: List<Int>,
+  lanes: [SeenLane; 2],
+  hand: List<Card>,
+  relatives: List<Name>,
 }
 
 type Player { hand: List<Card>, relatives: List<Name>, score: Int = 0 }
@@ -195,4 +212,50 @@ fn Game.end_day(edit self) -> DayEnd {
 pub fn Game.winners(self) -> List<Seat> {
   best = @players.map(player => player.score).max()
   List.filled_by(@players.size, seat => Seat(seat)).filter(seat => @players[seat].score == best)
+}
+
+pub fn Game.view(self, seat: Seat) -> View {
+  View {
+    seat,
+    day: @day,
+    turn: @turn,
+    scores: @players.map(player => player.score),
+    lanes: [see_lane(@market.lanes[0], seat), see_lane(@market.lanes[1], seat)],
+    hand: @players[seat].hand,
+    relatives: @players[seat].relatives,
+  }
+}
+
+fn see_lane(lane: Lane, seat: Seat) -> SeenLane {
+  queue = lane.queue.map(place => match place {
+    :customer(person) => SeenPlace.customer(person)
+    :stool(stool) if stool.saver == seat => :own_stool(stool.guest.name)
+    :stool(stool) => :stool(stool.saver)
+  })
+
+  SeenLane { stock: lane.stock, queue }
+}
+
+// The places are the same, unless they're a rival's stools for different guests.
+spec fn look_alike(one: Place, other: Place, seat: Seat) -> Bool {
+  one == other
+    or (one is :stool(x) and other is :stool(y) and x.saver == y.saver and x.saver != seat)
+}
+
+// A view doesn't depend on the rivals' hands, relatives or guests, or on the cards and days to
+// come.
+pub proof fn view_keeps_secrets(one: Game, other: Game, seat: Seat) {
+  require one.day == other.day, one.turn == other.turn
+  require seat < one.players.size, one.players.size == other.players.size
+  require one.players[seat] == other.players[seat]
+  require every at, player in one.players { player.score == other.players[at].score }
+  require every side in 0..2 {
+    x = one.market.lanes[side]
+    y = other.market.lanes[side]
+    x.stock == y.stock
+      and x.queue.size == y.queue.size
+      and every at, place in x.queue { look_alike(place, y.queue[at], seat) }
+  }
+
+  claim one.view(seat) == other.view(seat)
 }

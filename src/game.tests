@@ -91,3 +91,12 @@ test "a game of random moves ends, with a day opened by each player" (
   expect game.scores() == credited
   expect game.play(0, :swap) fails :game_over
 }
+
+test "only the player who saved a place learns who it's for" {
+  var for_ada = small_game(), for_bao = small_game()
+  expect for_ada.play(0, :save(:ada, :a, 4)).action == for_bao.play(0, :save(:bao, :a, 4)).action
+  expect for_ada.view(1) == for_bao.view(1)
+  expect for_bao.view(1).lanes[0].queue.last() == :stool(0)
+  expect for_bao.view(0).lanes[0].queue.last() == :own_stool(:bao)
+  expect for_bao.view(1).relatives == [:bao, :cora]
+}
