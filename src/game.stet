@@ -61,7 +61,7 @@ pub data View {
   relatives: List<Name>,
 }
 
-type Player { hand: List<Card>, relatives: List<Name>, score: Int = 0 }
+type Player { hand: List<Card>, relatives: List<Name>, score: Int = 0, has_left: Bool = false }
 
 pub type Game {
   players: List<Player>,
@@ -71,6 +71,8 @@ pub type Game {
   day: Int = 1,
   pub readonly turn: Seat? = 0,  // This is none once the game is over.
 } where min_players <= players.size <= max_players
+  // The game never waits for a player who has left.
+  claim if @turn is some(seat) { seat < @players.size and not @players[seat].has_left }
 
 pub fn Game.new(seed: i128, player_count: PlayerCount) -> Game {
   var rng = random.new(seed)
@@ -130,7 +132,7 @@ pub fn Game.play(edit self, seat: Seat, move: Move) -> Turn fails Refusal {
   @players[seat].hand[in_hand] = draw(edit @deck, edit @rng)
   services = [serve(edit @market, :a), serve(edit @market, :b)]
   credits = score(edit @players, services[0].visits + services[1].visits)
-  @turn = (seat + 1) % @players.size
+  @turn = next_to_play(@players, seat + 1)
   day_end = if @market.is_over() { @end_day() } else { none }
   Turn { seat, action, services, credits, day_end }
 }
@@ -204,14 +206,33 @@ fn Game.end_day(edit self) -> DayEnd {
   next_day = deal.deal(edit @rng, @players.size)
   @market = next_day.market
   for seat, edit player in @players { player.relatives = next_day.families[seat] }
-  @turn = @day
+  @turn = next_to_play(@players, @day)
   @day += 1
   day_end
 }
 
+// The first player who's still here, from a seat onward. It's none if too few are left to play.
+fn next_to_play(players: [Player], from: Int) -> Seat? {
+  seats = seats_present(players)
+  if seats.size < min_players { return none }
+  seats.first_where(seat => seat >= from) else seats[0]
+}
+
+fn seats_present(players: [Player]) -> List<Seat> {
+  List.filled_by(players.size, seat => Seat(seat)).filter(seat => not players[seat].has_left)
+}
+
+// The player's turns are skipped from now on. Their relatives and stools stay in the queues.
+pub fn Game.leave(edit self, seat: Seat) {
+  @players[seat].has_left = true
+  if @turn is some(turn) { @turn = next_to_play(@players, turn) }
+}
+
+// The best scorers among those who stayed.
 pub fn Game.winners(self) -> List<Seat> {
-  best = @players.map(player => player.score).max()
-  List.filled_by(@players.size, seat => Seat(seat)).filter(seat => @players[seat].score == best)
+  seats = seats_present(@players)
+  best = seats.map(seat => @players[seat].score).max()
+  seats.filter(seat => @players[seat].score == best)
 }
 
 pub fn Game.view(self, seat: Seat) -> View {

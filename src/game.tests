@@ -100,3 +100,25 @@ test "only the player who saved a place learns who it's for" {
   expect for_bao.view(0).lanes[0].queue.last() == :own_stool(:bao)
   expect for_bao.view(1).relatives == [:bao, :cora]
 }
+
+test "play goes on without those who leave, until only one is left to win" {
+  var game = Game(1, 4)
+  game.players[0].score = 99
+  game.leave(2)
+  expect game.turn == 0
+  game.leave(0)
+  expect game.turn == 1
+  _ = game.discard_any()
+  expect game.turn == 3
+  _ = game.discard_any()
+  expect game.turn == 1
+  game.leave(3)
+  expect game.turn is none and game.winners() == [1]
+}
+
+test "the day of a player who has left is opened by the next" {
+  var game = Game(1, 3)
+  game.leave(1)
+  while game.day == 1 { _ = game.discard_any() }
+  expect game.turn == 2
+}
