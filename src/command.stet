@@ -1,4 +1,7 @@
 // The lines that players type.
+import ./customer { Name }
+import ./game { Card, Move }
+import ./market { Side }
 
 pub const max_label_size = 12
 
@@ -6,7 +9,15 @@ pub const max_label_size = 12
 pub type Label = Text
   where 1 <= it.size <= max_label_size and it.bytes.all(byte => byte is 'a'..='z' | '0'..='9')
 
-pub type Command = join(room: Label, player: Label) | leave | help | quit
+pub type Command =
+  | join(room: Label, player: Label)
+  | start
+  | play(Move)
+  | look
+  | leave
+  | rules
+  | help
+  | quit
 
 // A `misused` line begins as a command does, and holds advice on how to finish it.
 pub type BadLine = unknown | misused(Text)
@@ -14,9 +25,37 @@ pub type BadLine = unknown | misused(Text)
 pub const help = """
   Commands:
     join ROOM NAME       sit down in a room, which opens if it's new
-    leave                leave the room
+    start                begin a game, once 2 to 5 players are in the room
+    swap                 swap the queues' tails at the crossing
+    save NAME PLACE      save a place for a customer, as in: save mei b4
+    invite NAME FRIEND   have NAME cut in behind FRIEND, as in: invite mei tao
+    discard CARD         spend your turn trading a card for a new one
+    look                 show the market again
+    leave                leave the room, and any game for good
+    rules                explain the game
     help                 show this list
     quit                 hang up
+  """
+
+pub const rules = """
+  Two queues lead to two carts, and four of the customers are secretly your
+  relatives. "pork > taro" means that a customer wants pork, or failing that taro.
+  You score 3 for a relative's first choice, and 1 for their second.
+
+  On your turn, play a card or discard one, and draw another:
+    swap    Everyone behind the crossing changes queues.
+    save    Put a stool behind the crossing, or at the back of a shorter queue.
+            Only you know who it's for. When it reaches a cart, they come over
+            from wherever they stand.
+    invite  A customer cuts in right behind a friend, who is anyone in the same
+            club (chess, opera or tango), in either queue.
+  You may move anyone, but no move may separate a parent from the child behind.
+
+  Then cart A serves its front place, and cart B does too. A parent and child are
+  served together. Customers buy the best that's in stock there, or leave hungry.
+
+  A day ends when the carts have nothing that anyone in line likes. There's a day
+  for each player, with new relatives each time, and the highest total wins.
   """
 
 pub fn parse(line: [u8]) -> Command fails BadLine {
@@ -24,7 +63,17 @@ pub fn parse(line: [u8]) -> Command fails BadLine {
   match text.words().list() {
     ["join", room, player] => :join(parse_label(room), parse_label(player))
     ["join", ..] => fail BadLine.misused("Type: join ROOM NAME")
+    ["start"] => :start
+    ["swap"] => :play(:swap)
+    ["save", guest, place] => :play(parse_save(parse_name(guest), place))
+    ["save", ..] => fail BadLine.misused("Type: save NAME PLACE, as in: save mei b4")
+    ["invite", guest, host] => :play(:invite(parse_name(guest), parse_name(host)))
+    ["invite", ..] => fail BadLine.misused("Type: invite NAME FRIEND, as in: invite mei tao")
+    ["discard", word] if Card.from_name(word) is some(card) => :play(:discard(card))
+    ["discard", ..] => fail BadLine.misused("Type: discard swap, discard save or discard invite")
+    ["look"] => :look
     ["leave"] => :leave
+    ["rules"] => :rules
     ["help"] => :help
     ["quit"] => :quit
     else => fail BadLine.unknown
@@ -33,4 +82,17 @@ pub fn parse(line: [u8]) -> Command fails BadLine {
 
 fn parse_label(word: Str) -> Label fails BadLine {
   Label.of(word) else fail BadLine.misused("A name is 1 to {max_label_size} letters or digits.")
+}
+
+fn parse_name(word: Str) -> Name fails BadLine {
+  Name.from_name(word) else fail BadLine.misused("No customer has that name.")
+}
+
+fn parse_save(guest: Name, place: Str) -> Move fails BadLine {
+  for side in Side.all {
+    digits = place.strip_prefix(side.name) else continue
+    if digits.parse_digits(10) is some(number) { return :save(guest, side, number) }
+  }
+
+  fail BadLine.misused("A place is a queue and a number, such as a4 or b6.")
 }

@@ -228,6 +228,8 @@ pub fn Game.leave(edit self, seat: Seat) {
   if @turn is some(turn) { @turn = next_to_play(@players, turn) }
 }
 
+pub fn Game.scores(self) -> List<Int> { @players.map(player => player.score) }
+
 // The best scorers among those who stayed.
 pub fn Game.winners(self) -> List<Seat> {
   seats = seats_present(@players)
@@ -240,7 +242,7 @@ pub fn Game.view(self, seat: Seat) -> View {
     seat,
     day: @day,
     turn: @turn,
-    scores: @players.map(player => player.score),
+    scores: @scores(),
     lanes: [see_lane(@market.lanes[0], seat), see_lane(@market.lanes[1], seat)],
     hand: @players[seat].hand,
     relatives: @players[seat].relatives,

@@ -17,8 +17,6 @@ fn small_game() -> Game {
   game
 }
 
-fn Game.scores(self) -> List<Int> { @players.map(player => player.score) }
-
 fn Game.discard_any(edit self) -> Turn {
   seat = @turn else panic("the game is over")
   @play(seat, :discard(@players[seat].hand[0]))

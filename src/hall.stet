@@ -1,10 +1,13 @@
-// The state that all connections share: who is in which room, and what each has yet to be sent.
+// The state that all connections share: the rooms, their games, and each client's outbox.
 // A change runs on a draft, so one that fails or panics leaves the hall as it was.
 import shared_state { SharedState, Table, Tx, Visitor }
 import tasks
+import ./board
 import ./command { Label }
+import ./deal { PlayerCount, max_players, min_players }
+import ./game { Game, Move, Seat }
+import ./story
 
-const max_players = 5
 const max_outbox_size = 64 << 10  // A client that falls further behind than this is disconnected.
 const output_added = tasks.Notify.new()
 
@@ -15,7 +18,10 @@ pub data Outbox { text: Text = "", is_last: Bool = false }
 
 type Client { outbox: Outbox = Outbox {}, room: Label? = none }
 type Member { client: ClientId, name: Label }
-type Room { members: List<Member> = [] }
+type Room { members: List<Member> = [], sitting: Sitting? = none }
+
+// A game in progress. `players` has the name in each seat, including those who have left.
+type Sitting { game: Game, players: List<Text> }
 
 // Why a command was refused, in words for the player who sent it.
 pub data Refused { reason: Text }
@@ -26,6 +32,7 @@ pub type Hall {
   clients: Table<ClientId, Client> = Table(),
   rooms: Table<Text, Room> = Table(),
   next_id: ClientId = 0,
+  seed: Int?,  // If this is set, every game is dealt from it.
 }
 
 fn Hall.visit_tables(edit self, edit visitor: Visitor) {
@@ -33,7 +40,7 @@ fn Hall.visit_tables(edit self, edit visitor: Visitor) {
   @rooms.visit(edit visitor)
 }
 
-pub fn new() -> SharedState<Hall> { shared_state.new(Hall {}, Hall.visit_tables) }
+pub fn new(seed: Int?) -> SharedState<Hall> { shared_state.new(Hall { seed }, Hall.visit_tables) }
 
 pub fn Hall.connect(edit self) -> ClientId {
   id = @next_id
@@ -80,10 +87,24 @@ fn Hall.room_of(self, id: ClientId) -> Label fails Refused {
 
 fn Room.roll_call(self) -> Text { "Here: {@members.map(member => member.name).join(", ")}." }
 
+fn Room.name_of(self, id: ClientId) -> Text {
+  (@members.first_where(member => member.client == id) else panic("not in their room")).name
+}
+
+fn Sitting.seat_of(self, name: Text) -> Seat {
+  @players.find(name) else panic("nobody joins a room during its game")
+}
+
+fn Sitting.board_for(self, name: Text) -> Text { board.draw(@game.view(@seat_of(name)), @players) }
+
 pub fn Hall.join(edit self, edit tx: Tx, id: ClientId, room_name: Label, name: Label)
     fails Refused {
   if @is_seated(id) { fail Refused { reason: "You're already in a room." } }
   edit room = @rooms.get_or_insert(room_name, Room {})
+  if room.sitting is not none {
+    fail Refused { reason: "That room is in the middle of a game." }
+  }
+
   if room.members.size == max_players { fail Refused { reason: "That room is full." } }
   if room.members.any(member => member.name == name) {
     fail Refused { reason: "Someone in that room has that name." }
@@ -91,8 +112,13 @@ pub fn Hall.join(edit self, edit tx: Tx, id: ClientId, room_name: Label, name: L
 
   room.members.push(Member { client: id, name })
   news = "{name} joins {room_name}. {room.roll_call()}"
+  can_start = room.members.size >= min_players
   @clients.at_to_edit(id).room = room_name
-  @tell_room(edit tx, room_name, news)
+  @tell_room(
+    edit tx,
+    room_name,
+    if can_start { "{news} When all are here, type: start" } else { news },
+  )
 }
 
 pub fn Hall.leave(edit self, edit tx: Tx, id: ClientId) fails Refused {
@@ -107,5 +133,59 @@ fn Hall.vacate(edit self, edit tx: Tx, id: ClientId, room_name: Str) {
   at = room.members.find_where(member => member.client == id) else panic("not in their room")
   leaver = room.members.remove(at)
   if room.members.is_empty() { return @rooms.remove(room_name) }
-  @tell_room(edit tx, room_name, "{leaver.name} leaves. {room.roll_call()}")
+  news = "{leaver.name} leaves. {room.roll_call()}"
+  edit sitting = room.sitting else return @tell_room(edit tx, room_name, news)
+  sitting.game.leave(sitting.seat_of(leaver.name))
+  @report(edit tx, room_name, news)
+}
+
+pub fn Hall.start(edit self, edit tx: Tx, id: ClientId) fails Refused {
+  room_name = @room_of(id)
+  seed = @seed else Random.below(Int.max_value())
+  edit room = @rooms.at_to_edit(room_name)
+  if room.sitting is not none { fail Refused { reason: "The game has already started." } }
+  player_count = PlayerCount.of(room.members.size)
+    else fail Refused { reason: "A game needs at least {min_players} players." }
+
+  players = room.members.map(member => Text(member.name))
+  room.sitting = Sitting { game: Game(seed, player_count), players }
+  news = "{room.name_of(id)} starts the game. To learn it, type: rules"
+  @report(edit tx, room_name, news)
+}
+
+const no_game = Refused { reason: "There's no game yet. Type: start" }
+
+pub fn Hall.look(edit self, edit tx: Tx, id: ClientId) fails Refused {
+  room = @rooms.at(@room_of(id))
+  sitting = room.sitting else fail no_game
+  @tell(edit tx, id, sitting.board_for(room.name_of(id)))
+}
+
+pub fn Hall.play(edit self, edit tx: Tx, id: ClientId, move: Move) fails Refused {
+  room_name = @room_of(id)
+  edit room = @rooms.at_to_edit(room_name)
+  name = room.name_of(id)
+  edit sitting = room.sitting else fail no_game
+  turn = sitting.game.play(sitting.seat_of(name), move) catch refusal {
+    fail Refused { reason: story.of_refusal(refusal) }
+  }
+
+  @report(edit tx, room_name, story.of_turn(turn, sitting.players))
+}
+
+// Follows every change to a game. It tells the room the news, and then shows each player their own
+// board, or ends a game that's over.
+fn Hall.report(edit self, edit tx: Tx, room_name: Str, news: Str) {
+  room = copy @rooms.at(room_name)
+  sitting = room.sitting else panic("only a game is reported on")
+  @tell_room(edit tx, room_name, "\n{news}\n")
+  if sitting.game.turn is none {
+    ending = story.of_ending(sitting.game.scores(), sitting.game.winners(), sitting.players)
+    @rooms.at_to_edit(room_name).sitting = none
+    return @tell_room(edit tx, room_name, "{ending}\nTo play again, type: start")
+  }
+
+  for member in room.members {
+    @tell(edit tx, member.client, sitting.board_for(member.name))
+  }
 }

@@ -1,4 +1,4 @@
-// dumplings --listen HOST:PORT
+// dumplings --listen HOST:PORT [--seed NUMBER]
 //
 // Serves Two Dumpling Queues to players with a line-by-line client.
 
@@ -11,12 +11,13 @@ import ./talk
 
 data Options is cli.Cli {
   listen: net.Address,  // where players connect
+  seed: Int?,           // deals every game alike, for demonstrations and tests
 }
 
 // The exit code is 2 for a bad option, and 1 for any other failure.
 fn main() {
-  Options { listen: address } = cli.read<Options>("dumplings")
-  with Shared = hall.new() {
+  Options { listen: address, seed } = cli.read<Options>("dumplings")
+  with Shared = hall.new(seed) {
     has_listened = listener.serve(
       address.host,
       address.port,

@@ -84,7 +84,11 @@ fn send_outbox(edit connection: listener.Connection, id: ClientId) -> Bool {
 fn run(id: ClientId, request: Command) {
   shared_state.change(Shared, (state, tx) => match request {
     :join(room, player) => state.join(edit tx, id, room, player)
+    :start => state.start(edit tx, id)
+    :play(move) => state.play(edit tx, id, move)
+    :look => state.look(edit tx, id)
     :leave => state.leave(edit tx, id)
+    :rules => state.tell(edit tx, id, command.rules)
     :help => state.tell(edit tx, id, command.help)
     :quit => state.tell(edit tx, id, "Goodbye.")
   })
