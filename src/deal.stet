@@ -70,8 +70,10 @@ fn join_shorter_queue(edit market: Market, edit rng: Rng, party: Party) {
   }
 }
 
+// Both carts sell chive. It's nobody's first choice, so that everyone has a right cart to reach.
 fn random_customer(edit rng: Rng, name: Name) -> Customer {
-  likes = rng.sample(Dumpling.all, 2)
+  var likes = rng.sample(Dumpling.all, 2)
+  if likes[0] is :chive { likes.reverse() }
   club = Club.all[rng.below(Club.all.size)]
   Customer { name, first_choice: likes[0], second_choice: likes[1], club }
 }

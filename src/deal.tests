@@ -26,4 +26,7 @@ test "a day opens with even queues, and at most a dumpling a head" (
   expect a.stock.size + b.stock.size <= market.crowd.size
   expect Dumpling.all.all(kind => a.stock.has(kind) or b.stock.has(kind))
   expect market.crowd.all(person => person.first_choice != person.second_choice)
+  expect market.crowd.all(
+    person => a.stock.has(person.first_choice) != b.stock.has(person.first_choice)
+  )
 }

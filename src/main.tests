@@ -124,7 +124,7 @@ test "each player is shown their own relatives and stools, and no others" with s
 
         ann saves place A4 for someone.
           Cart A: Gus settles for chive.
-          Cart B: Xia buys chive.
+          Cart B: Xia buys shrimp.
 
         """)
     }
