@@ -42,7 +42,7 @@ pub const rules = """
   relatives. "pork > taro" means that a customer wants pork, or failing that taro.
   You score 3 for a relative's first choice, and 1 for their second.
 
-  On your turn, play a card or discard one, and draw another:
+  On your turn, you have 3 minutes to play a card or discard one. Then you draw.
     swap    Everyone behind the crossing changes queues.
     save    Put a stool behind the crossing, or at the back of a shorter queue.
             Only you know who it's for. When it reaches a cart, they come over

@@ -8,6 +8,7 @@ import ./deal { PlayerCount, max_players, min_players }
 import ./game { Game, Move, Seat }
 import ./story
 
+const turn_time = 3m
 const max_outbox_size = 64 << 10  // A client that falls further behind than this is disconnected.
 const output_added = tasks.Notify.new()
 
@@ -21,7 +22,7 @@ type Member { client: ClientId, name: Label }
 type Room { members: List<Member> = [], sitting: Sitting? = none }
 
 // A game in progress. `players` has the name in each seat, including those who have left.
-type Sitting { game: Game, players: List<Text> }
+type Sitting { game: Game, players: List<Text>, shown_at: MonotonicTime }
 
 // Why a command was refused, in words for the player who sent it.
 pub data Refused { reason: Text }
@@ -148,7 +149,7 @@ pub fn Hall.start(edit self, edit tx: Tx, id: ClientId) fails Refused {
     else fail Refused { reason: "A game needs at least {min_players} players." }
 
   players = room.members.map(member => Text(member.name))
-  room.sitting = Sitting { game: Game(seed, player_count), players }
+  room.sitting = Sitting { game: Game(seed, player_count), players, shown_at: Clock.monotonic() }
   news = "{room.name_of(id)} starts the game. To learn it, type: rules"
   @report(edit tx, room_name, news)
 }
@@ -173,11 +174,31 @@ pub fn Hall.play(edit self, edit tx: Tx, id: ClientId, move: Move) fails Refused
   @report(edit tx, room_name, story.of_turn(turn, sitting.players))
 }
 
-// Follows every change to a game. It tells the room the news, and then shows each player their own
-// board, or ends a game that's over.
+fn Sitting.is_overdue(self, now: MonotonicTime) -> Bool { now - @shown_at >= turn_time }
+
+pub fn Hall.overdue_rooms(self, now: MonotonicTime) -> List<Text> {
+  @rooms.keys_where((_, room) => room.sitting is some(sitting) and sitting.is_overdue(now))
+}
+
+// Discards a card for a player who is out of time. They may have moved since their room was listed.
+pub fn Hall.hurry(edit self, edit tx: Tx, room_name: Str) {
+  edit room = @rooms.get_to_edit(room_name) else return
+  edit sitting = room.sitting else return
+  if not sitting.is_overdue(Clock.monotonic()) { return }
+
+  seat = sitting.game.turn else panic("a sitting ends with its game")
+  card = sitting.game.view(seat).hand[0]
+  turn = sitting.game.play(seat, :discard(card)) catch _ { panic("a discard is always allowed") }
+  news = "{sitting.players[seat]} is out of time.\n{story.of_turn(turn, sitting.players)}"
+  @report(edit tx, room_name, news)
+}
+
+// Follows every change to a game. It restarts the turn's time and tells the room the news. Then it
+// shows each player their own board, or ends a game that's over.
 fn Hall.report(edit self, edit tx: Tx, room_name: Str, news: Str) {
-  room = copy @rooms.at(room_name)
-  sitting = room.sitting else panic("only a game is reported on")
+  edit current = @rooms.at_to_edit(room_name).sitting else panic("only a game is reported on")
+  current.shown_at = Clock.monotonic()
+  sitting = copy current
   @tell_room(edit tx, room_name, "\n{news}\n")
   if sitting.game.turn is none {
     ending = story.of_ending(sitting.game.scores(), sitting.game.winners(), sitting.players)
@@ -185,7 +206,21 @@ fn Hall.report(edit self, edit tx: Tx, room_name: Str, news: Str) {
     return @tell_room(edit tx, room_name, "{ending}\nTo play again, type: start")
   }
 
-  for member in room.members {
+  for member in copy @rooms.at(room_name).members {
     @tell(edit tx, member.client, sitting.board_for(member.name))
+  }
+}
+
+// Runs in the background for as long as the server does.
+pub fn keep_time() {
+  while tasks.sleep(1s) is :woke {
+    now = Clock.monotonic()
+    for room_name in shared_state.read(Shared, state => state.overdue_rooms(now)) {
+      tasks.isolated(() => {
+        shared_state.change(Shared, (state, tx) => state.hurry(edit tx, room_name))
+      }) catch why {
+        Log.line("couldn't end an overdue turn: {why}")
+      }
+    }
   }
 }

@@ -205,3 +205,37 @@ test "a dropped connection gives up its turn, and the last player left wins" wit
     expect receive("cy").contains("Game over. Scores: ann 0, bob 0, cy 0. cy wins!\n")
   })
 }
+
+test "a silent player discards after three minutes, and each turn has its own time" with scenarios {
+  with_server(() => {
+    _ = start_game()
+    wait(170s)
+    expect send("ann", "invite hana hana\nlook\n").ends_with("Your turn.\n")
+    expect receive("bob") == ""
+    wait(10s)
+    expect receive("bob").starts_with("\nann is out of time.\nann discards a swap.\n")
+    wait(170s)
+    expect send("bob", "discard save\n").starts_with("\nbob discards a save.\n")
+  })
+}
+
+test "a game in which everyone is silent still ends" with scenarios {
+  with_server(() => {
+    _ = start_game()
+    wait(90m)
+    expect receive("ann").contains("Game over.")
+  })
+}
+
+test "a player who stops reading doesn't delay the others, and loses their seat" with scenarios {
+  with_server(() => {
+    gather("tea", ["ann", "deaf"])
+    for _ in 0..100 {
+      expect send("bob", "join tea bob\nleave\n".repeat(20)).count("You leave tea.") == 20
+      _ = receive("ann")
+    }
+
+    wait(2m)
+    expect receive("ann") == "deaf leaves. Here: ann.\n"
+  })
+}
