@@ -149,6 +149,10 @@ spec fn is_right_behind(line: [Place], guest: Name, host: Name) -> Bool {
   }
 }
 
+spec fn is_waiting(market: Market, person: Customer) -> Bool {
+  market.crowd.has(person) and not market.served.has(person)
+}
+
 // The guest leaves their place, in either queue, and cuts in right behind their friend.
 pub fn Market.invite(edit self, guest_name: Name, host_name: Name) fails Objection {
   claim if fails { self == old self }
@@ -156,6 +160,22 @@ pub fn Market.invite(edit self, guest_name: Name, host_name: Name) fails Objecti
   claim if succeeds {
     is_right_behind(@lanes[0].queue, guest_name, host_name)
       or is_right_behind(@lanes[1].queue, guest_name, host_name)
+  }
+
+  // A lone friend is only turned away from behind a parent, or from where they already stand.
+  claim every one in old @crowd {
+    every other in old @crowd {
+      if one.name == guest_name
+          and other.name == host_name
+          and one != other
+          and is_waiting(old self, one)
+          and is_waiting(old self, other) {
+        (if succeeds { one.club == other.club })
+          and if one.club == other.club and one.kin is :alone and other.kin is not :parent_of(_) {
+            succeeds or fails :already_there
+          }
+      }
+    }
   }
 
   guest = @find_waiting(guest_name)
@@ -187,6 +207,16 @@ pub fn Market.save_place(edit self, guest_name: Name, side: Side, place: Int, sa
       and after[place - 1] is :stool(stool)
       and stool.guest.name == guest_name
       and stool.saver == saver
+  }
+
+  // A lone customer can have any place behind the crossing that isn't right behind a parent.
+  claim every person in old @crowd {
+    if person.name == guest_name and is_waiting(old self, person) {
+      succeeds
+        == (person.kin is :alone
+          and head(before).size < place <= before.size + 1
+          and not has_parent_at(before, place - 2))
+    }
   }
 
   guest = @find_waiting(guest_name)
