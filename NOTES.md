@@ -17,3 +17,20 @@ SPEC.md is a short brief, so these were decided here. The owner may want them ot
 5. Nobody is shown my cards, who my waiting relatives are, or who my stool is for.
 6. Only the player whose turn it is can move, and only with a card in their hand.
 7. A player who leaves or falls silent can't hold up the game for good.
+
+## Other rules
+- A name, for a room or a player, is 1 to 12 letters or digits. Case is ignored everywhere.
+- Players take turns in the order that they joined, and each opens one day. Tied players share the win.
+- A room can't be joined during a game, and stays open for another afterward.
+- Everyone starts with one card of each kind. Hands carry over between days, but stools don't.
+- A day's crowd is a family for each player, one that's nobody's, and six strangers who start ahead of the crossing. A family is a parent, a child and two who stand alone.
+- Cart A sells pork, lamb and chive, and cart B shrimp, taro and chive. Chive is nobody's first choice.
+- A tail that's swapped onto a queue of fewer than three walks up to its end, and in such a queue a stool goes at the back.
+- Cart A serves before cart B. A parent and child are served in one turn, the parent first. A customer who finds nothing they like leaves hungry.
+- A customer may have several stools. One whose guest has been served already wastes its cart's turn.
+- A relative is revealed when they're served, or when the day ends.
+- An invitation that would leave everyone where they are is refused.
+- A player who hasn't moved in 3 minutes discards a card. The time starts again if someone leaves.
+- Leaving or losing the connection gives up the seat for good, and any chance of winning. The relatives stay in line. If only one player remains, they win at once.
+- A refusal begins with "No:", and only its player is told.
+- A line over 256 bytes is refused. A connection is closed if it sends something unknown before its first command, is silent for 10 minutes outside a room, or stops reading while its messages pile up.
