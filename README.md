@@ -51,7 +51,7 @@ She still has to do something about Nia and Uma, who will buy the last two lamb 
 ## What's proved
 
 - Every customer stands in exactly one place in one queue, or has been served exactly once.
-- A waiting child always stands right behind their parent. A swap or a saved place is refused just when it would separate them, or names a place or a customer that isn't available. A refused move changes nothing in the game.
+- A waiting child always stands right behind their parent. The market only refuses a swap or a saved place if it would separate them, or names a place or a customer that isn't available. A refused move changes nothing in the game.
 - Each customer buys their most preferred dumpling that's left at the cart they reach, and its stock falls by just what's sold.
 - A turn adds 3 or 1 to a player's score for each of their relatives who gets a first or second choice in it, and nothing else.
 - A move is only accepted from the seat whose turn it is, with a card in that hand. That player can always discard, and it's never the turn of a player who has left the game.
@@ -59,4 +59,4 @@ She still has to do something about Nia and Uma, who will buy the last two lamb 
 
 The proofs are about calls that return, and don't rule out a panic. A panic in a command undoes it and ends that one connection. That no customer is dealt twice is checked at run time.
 
-The rest is only tested: the deal, turn order, the ends of days and games, who wins, that an invitation leaves the others in order, parsing, wording, rooms, disconnections and the turn's time limit.
+The rest is only tested: the deal, that each card makes its move and both carts then serve, turn order, the ends of days and games, who wins, that an invitation leaves the others in order, parsing, wording, rooms, disconnections and the turn's time limit.

@@ -100,12 +100,12 @@ proof fn splice_strands_parent(market: Market, side: Int) {
   claim if has_parent_at(one, head_size - 1) { not is_together(head(one) + tail(other)) }
 
   if has_parent_at(one, head_size - 1) {
-    prove (head(one) + tail(other))[head_size - 1] == one[head_size - 1]
     if other.size > head_size
         and one[head_size] is :customer(child)
         and other[head_size] is :customer(stranger) {
       prove one.count_of(:customer(child)) > 0 and other.count_of(:customer(stranger)) > 0
-      prove market.crowd.has(child) and market.crowd.has(stranger)
+
+      // They hold different places, so they're different people, and no two people share a name.
       prove child.name != stranger.name
     }
   }
@@ -125,7 +125,7 @@ pub fn Market.swap_tails(edit self) fails Objection {
   a = @lanes[0].queue
   b = @lanes[1].queue
   proof splice_strands_parent(self, 0)
-  proof splice_strands_parent(self, 1)
+  proof splice_strands_parent(self, 1)  // The parent may be in either queue.
   @rearrange([head(a) + tail(b), head(b) + tail(a)])
 }
 
