@@ -102,6 +102,32 @@ spec fn earned(relatives: [Name], visits: [Visit]) -> Int {
   })
 }
 
+// The market once this player's card has done its work, before anyone is served.
+spec fn after_move(market: Market, seat: Seat, move: Move) -> Market fails Objection {
+  var after = market
+  if move is :swap { after.swap_tails() }
+  if move is :save(guest, side, place) { after.save_place(guest, side, place, saver: seat) }
+  if move is :invite(guest, host) { after.invite(guest, host) }
+  after
+}
+
+// The market once a cart has served its front place, and what happened there.
+spec fn after_service(market: Market, side: Side) -> (Market, Service) {
+  var after = market
+  visits = after.serve(side)
+  if market.lanes[Int(side)].queue.first() is some(:stool(stool)) {
+    return (after, Service { side, stool_of: stool.saver, visits })
+  }
+
+  (after, Service { side, stool_of: none, visits })
+}
+
+spec fn after_both_serve(market: Market) -> (Market, [Service; 2]) {
+  (halfway, at_a) = after_service(market, :a)
+  (after, at_b) = after_service(halfway, :b)
+  (after, [at_a, at_b])
+}
+
 // Makes a move, has both carts serve, and passes the turn on.
 pub fn Game.play(edit self, seat: Seat, move: Move) -> Turn fails Refusal {
   claim if fails { identical(self, old self) }
@@ -112,6 +138,14 @@ pub fn Game.play(edit self, seat: Seat, move: Move) -> Turn fails Refusal {
   // A player whose move is refused can always discard.
   claim if move is :discard(card) and old @turn == seat and (old @players)[seat].hand.has(card) {
     succeeds
+  }
+
+  // The market changes by just the move and one service at each cart, and the turn reports those.
+  claim if succeeds {
+    after_move(old @market, seat, move) returns moved and {
+      (served, services) = after_both_serve(moved)
+      result.services == services and if result.day_end is none { @market == served }
+    }
   }
 
   claim @players.size == old @players.size

@@ -9,12 +9,17 @@ fn small_game() -> Game {
   market.line_up(:a, Customer { ..pork_lover, name: :bao })
   market.line_up(:a, Customer { ..pork_lover, name: :dev })
   market.line_up(:b, Customer { ..pork_lover, name: :cora })
+  game_in(market, [:ada], [:bao, :cora])
+}
 
-  var game = Game(1, 2)
-  game.market = market
-  game.players[0].relatives = [:ada]
-  game.players[1].relatives = [:bao, :cora]
-  game
+// The first day of a game for two, with these relatives for each seat.
+fn game_in(market: Market, first: [Name], second: [Name]) -> Game {
+  game = Game(1, 2)
+  players: List<Player> = [
+    Player { ..game.players[0], relatives: first },
+    Player { ..game.players[1], relatives: second },
+  ]
+  Game { ..game, market, players }
 }
 
 fn Game.discard_any(edit self) -> Turn {
@@ -53,6 +58,27 @@ test "a move needs the turn and the card, and only that card is replaced" {
   expect game.play(0, :invite(:dev, :ada)).action == :invited(:dev, :ada)
   expect game.players[0].hand == [:save, :swap, :save]
   expect game.turn == 1
+}
+
+test "a swap trades the tails, and then each cart serves one place" {
+  var game = Game(1, 2)
+  [a, b] = copy game.market.lanes
+  expect game.play(0, :swap).action == :swapped
+  expect game.market.lane(:a).queue == a.queue[1..3] + b.queue[3..]
+  expect game.market.lane(:b).queue == b.queue[1..3] + a.queue[3..]
+}
+
+test "cart A serves first, and so gets a customer whom both carts are about to serve" {
+  // Cora is at the front of queue B.
+  var market = Market.new([:pork, :chive], [:chive])
+  cora = Customer { name: :cora, first_choice: :pork, second_choice: :chive, club: :chess }
+  market.line_up(:b, cora)
+  var game = game_in(market, [:cora], [])
+  expect game.play(0, :save(:cora, :a, 1)).services == [
+    Service { side: :a, stool_of: 0, visits: [Visit { side: :a, customer: cora, bought: :pork }] },
+    Service { side: :b, stool_of: none, visits: [] },
+  ]
+  expect game.scores() == [3, 0]
 }
 
 expect Game(1, 3).winners() == [0, 1, 2]
@@ -97,6 +123,18 @@ test "only the player who saved a place learns who it's for" {
   expect for_bao.view(1).lanes[0].queue.last() == :stool(0)
   expect for_bao.view(0).lanes[0].queue.last() == :own_stool(:bao)
   expect for_bao.view(1).relatives == [:bao, :cora]
+}
+
+test "a stool belongs to whoever saved it, in any seat" {
+  saver = each(1, 2)
+  var game = Game(1, 3)
+  for _ in 0..saver { _ = game.discard_any() }
+  guest = game.market.waiting().last_where(person => person.kin is :alone) else panic("no guest")
+  _ = game.play(saver, :save(guest.name, :a, game.market.lane(:a).queue.size + 1))
+  for seat in 0..3 {
+    seen = if seat == saver { SeenPlace.own_stool(guest.name) } else { :stool(saver) }
+    expect game.view(seat).lanes[0].queue.last() == seen
+  }
 }
 
 test "play goes on without those who leave, until only one is left to win" {
