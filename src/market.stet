@@ -1,6 +1,6 @@
 // One market day: two queues, the carts that they lead to, and who has been served.
 import ./customer { Customer, Dumpling, Name, are_parent_and_child }
-import ./queue { Place, Stool, find_separated, head, head_size, is_together, tail }
+import ./queue { Place, Stool, find_separated, head, head_size, is_together, tail, without }
 
 pub type Side = a | b
 
@@ -162,6 +162,14 @@ pub fn Market.invite(edit self, guest_name: Name, host_name: Name) fails Objecti
       or is_right_behind(@lanes[1].queue, guest_name, host_name)
   }
 
+  // Everyone else, and every stool, keeps their queue and their order.
+  claim every person in old @crowd {
+    if person.name == guest_name {
+      without(@lanes[0].queue, person) == without(old @lanes[0].queue, person)
+        and without(@lanes[1].queue, person) == without(old @lanes[1].queue, person)
+    }
+  }
+
   // A lone friend is only turned away from behind a parent, or from where they already stand.
   claim every one in old @crowd {
     every other in old @crowd {
@@ -178,6 +186,11 @@ pub fn Market.invite(edit self, guest_name: Name, host_name: Name) fails Objecti
     }
   }
 
+  claim if fails :already_there {
+    is_right_behind(old @lanes[0].queue, guest_name, host_name)
+      or is_right_behind(old @lanes[1].queue, guest_name, host_name)
+  }
+
   guest = @find_waiting(guest_name)
   host = @find_waiting(host_name)
   if guest == host or guest.club != host.club { fail Objection.not_friends }
@@ -185,9 +198,14 @@ pub fn Market.invite(edit self, guest_name: Name, host_name: Name) fails Objecti
   var queues = [@lanes[0].queue, @lanes[1].queue]
   (from_lane, from) = locate(queues[0], queues[1], guest) else panic("the guest is waiting")
   _ = queues[from_lane].remove(from)
+  proof queue.without_place(@lanes[from_lane].queue, queues[from_lane], from, guest)
   (to_lane, host_at) = locate(queues[0], queues[1], host) else panic("the host is waiting")
   if (to_lane, host_at + 1) == (from_lane, from) { fail Objection.already_there }
+  spec shorter = queues[to_lane]
   queues[to_lane].insert(host_at + 1, :customer(guest))
+  proof queue.without_place(queues[to_lane], shorter, host_at + 1, guest)
+  prove without(queues[0], guest) == without(@lanes[0].queue, guest)
+  prove without(queues[1], guest) == without(@lanes[1].queue, guest)
   @rearrange(queues)
 }
 
@@ -260,6 +278,18 @@ pub fn Market.serve(edit self, side: Side) -> List<Visit> {
     }
   }
 
+  // Nobody else moves, and no stool but the front one is taken away.
+  spec old_other = old @lanes[1 - Int(side)].queue
+  claim if before.queue.first() is some(:stool(stool)) and not result.is_empty() {
+    @lanes[Int(side)].queue == without(before.queue[1..], stool.guest)
+      and @lanes[1 - Int(side)].queue == without(old_other, stool.guest)
+  } else {
+    @lanes[1 - Int(side)].queue == old_other
+      and if result.is_empty() {
+        @lanes[Int(side)].queue == before.queue[min(1, before.queue.size)..]
+      }
+  }
+
   // Each customer buys the best that's left after those ahead of them have bought.
   claim every at, visit in result {
     visit.side == side and is_best_left(visit, before.stock, result[..at])
@@ -275,7 +305,18 @@ pub fn Market.serve(edit self, side: Side) -> List<Visit> {
     :customer(person) => person
     :stool(stool) => {
       (lane, at) = locate(@lanes[0].queue, @lanes[1].queue, stool.guest) else return []
+      spec longer = @lanes[lane].queue
+      prove longer.count_of(:customer(stool.guest)) == 1
+      prove @crowd.has(stool.guest) and not @served.has(stool.guest)
       _ = @lanes[lane].queue.remove(at)
+      proof {
+        queue.without_place(longer, @lanes[lane].queue, at, stool.guest)
+        queue.without_absent(@lanes[0].queue, stool.guest)
+        queue.without_absent(@lanes[1].queue, stool.guest)
+      }
+
+      prove @lanes[here].queue == without(before.queue[1..], stool.guest)
+      prove @lanes[1 - here].queue == without(old_other, stool.guest)
       stool.guest
     }
   }
@@ -297,6 +338,14 @@ pub fn Market.waiting(self) -> List<Customer> { @crowd.filter(person => not @ser
 
 // The day is over once neither cart has anything that a waiting customer likes.
 pub fn Market.is_over(self) -> Bool {
+  claim result == every person in @crowd {
+    if is_waiting(self, person) {
+      every lane in @lanes {
+        not lane.stock.has(person.first_choice) and not lane.stock.has(person.second_choice)
+      }
+    }
+  }
+
   not @waiting().any(person => @lanes.any(lane => {
     lane.stock.has(person.first_choice) or lane.stock.has(person.second_choice)
   }))
