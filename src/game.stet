@@ -1,8 +1,8 @@
 // A whole game: hands, turns, scores and days. Its secrets are private to this module.
 import random { Rng }
 import ./customer { Customer, Dumpling, Name }
-import ./deal { PlayerCount, max_players, min_players }
-import ./market { Lane, Market, Objection, Side, Visit }
+import ./deal { Deal, PlayerCount, max_players, min_players }
+import ./market { Lane, Market, Objection, Side, Visit, is_in_crowd }
 import ./queue { Place }
 
 pub const first_choice_points = 3
@@ -74,7 +74,26 @@ pub type Game {
   // The game never waits for a player who has left.
   claim if @turn is some(seat) { seat < @players.size and not @players[seat].has_left }
 
+  // Everyone's relatives are in today's crowd, and nobody is related to two players.
+  claim every player in @players {
+    every name in player.relatives { is_in_crowd(@market, name) }
+  }
+  claim every seat, player in @players {
+    every other_seat, other in @players {
+      seat == other_seat or every name in player.relatives { not other.relatives.has(name) }
+    }
+  }
+
+// Nobody has been served yet, and each player has a whole family.
+spec fn is_new_day(game: Game) -> Bool {
+  game.market.served.is_empty() and every player in game.players { player.relatives.size == 4 }
+}
+
 pub fn Game.new(seed: i128, player_count: PlayerCount) -> Game {
+  claim is_new_day(result) and result.day == 1 and result.turn == 0
+  claim result.players.size == player_count
+  claim every player in result.players { player.score == 0 and not player.has_left }
+
   var rng = random.new(seed)
   first_day = deal.deal(edit rng, player_count)
   players = first_day.families.map(relatives => Player { hand: copy Card.all[..], relatives })
@@ -146,6 +165,19 @@ pub fn Game.play(edit self, seat: Seat, move: Move) -> Turn fails Refusal {
       (served, services) = after_both_serve(moved)
       result.services == services and if result.day_end is none { @market == served }
     }
+  }
+
+  // Relatives only change with the day, which ends just when the carts can serve nobody.
+  claim if succeeds {
+    (served, _) = after_both_serve(after_move(old @market, seat, move))
+    (result.day_end is not none) == served.is_over()
+      and if served.is_over() and old @day != @players.size {
+        @day == old @day + 1 and is_new_day(self)
+      } else {
+        @day == old @day
+          and @market == served
+          and every at, player in old @players { @players[at].relatives == player.relatives }
+      }
   }
 
   claim @players.size == old @players.size
@@ -227,8 +259,21 @@ fn score(edit players: [Player], visits: [Visit]) -> List<Credit> {
   credits
 }
 
+spec fn next_deal(game: Game) -> Deal {
+  var rng = game.rng
+  dealt = deal.deal(edit rng, game.players.size)
+  dealt
+}
+
 // There's a day for each player, so that each goes first once.
 fn Game.end_day(edit self) -> DayEnd {
+  // The new market and the new families come from one deal.
+  claim if old @day != @players.size {
+    dealt = next_deal(old self)
+    @market == dealt.market
+      and every seat, player in @players { player.relatives == dealt.families[seat] }
+  }
+
   waiting = @market.waiting().map(person => person.name)
   unserved = @players.map(player => player.relatives.filter(name => waiting.has(name)))
   day_end = DayEnd { day: @day, unserved }

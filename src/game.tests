@@ -116,6 +116,26 @@ test "a game of random moves ends, with a day opened by each player" (
   expect game.play(0, :swap) fails :game_over
 }
 
+test "each day, every player is shown a whole family of that day's crowd" (
+  seed: Int,
+  player_count: PlayerCount,
+) {
+  var game = Game(seed, player_count)
+  for day in 1..=player_count {
+    for seat in 0..player_count {
+      view = game.view(seat)
+      family = game.market.waiting().filter(person => view.relatives.has(person.name))
+      expect view.day == day and family.size == 4
+      expect family.count(person => person.kin is :alone) == 2
+      expect family.any(parent => family.any(child => customer.are_parent_and_child(parent, child)))
+    }
+
+    while game.discard_any().day_end is none {}
+  }
+
+  expect game.turn is none
+}
+
 test "only the player who saved a place learns who it's for" {
   var for_ada = small_game(), for_bao = small_game()
   expect for_ada.play(0, :save(:ada, :a, 4)).action == for_bao.play(0, :save(:bao, :a, 4)).action

@@ -43,6 +43,10 @@ pub fn Market.new(take stock_a: List<Dumpling>, take stock_b: List<Dumpling>) ->
 
 pub fn Market.lane(self, side: Side) -> read Lane { @lanes[Int(side)] }
 
+pub spec fn is_in_crowd(market: Market, name: Name) -> Bool {
+  any person in market.crowd { person.name == name }
+}
+
 fn Market.has_come(self, person: Customer) -> Bool {
   @crowd.any(other => other.name == person.name)
 }
