@@ -74,6 +74,10 @@ pub type Game {
   // The game never waits for a player who has left.
   claim if @turn is some(seat) { seat < @players.size and not @players[seat].has_left }
 
+  // There's always a card to discard, and a last day.
+  claim every player in @players { player.hand.size == 3 }
+  claim 1 <= @day <= @players.size
+
   // Everyone's relatives are in today's crowd, and nobody is related to two players.
   claim every player in @players {
     every name in player.relatives { is_in_crowd(@market, name) }
@@ -98,6 +102,20 @@ pub fn Game.new(seed: i128, player_count: PlayerCount) -> Game {
   first_day = deal.deal(edit rng, player_count)
   players = first_day.families.map(relatives => Player { hand: copy Card.all[..], relatives })
   Game { players, market: first_day.market, rng }
+}
+
+// The hands differ only in one card, which was the one that the move needs.
+spec fn is_paid_for(move: Move, hand: [Card], new_hand: [Card]) -> Bool {
+  card: Card = match move {
+    :swap => :swap
+    :save(..) => :save
+    :invite(..) => :invite
+    :discard(discarded) => discarded
+  }
+
+  any at in 0..hand.size {
+    hand[at] == card and at < new_hand.size and new_hand == hand.with_item_at(at, new_hand[at])
+  }
 }
 
 table card_for(move: Move) -> Card {
@@ -147,6 +165,8 @@ spec fn after_both_serve(market: Market) -> (Market, [Service; 2]) {
   (after, [at_a, at_b])
 }
 
+spec fn places_in(market: Market) -> Int { market.lanes[0].queue.size + market.lanes[1].queue.size }
+
 // Makes a move, has both carts serve, and passes the turn on.
 pub fn Game.play(edit self, seat: Seat, move: Move) -> Turn fails Refusal {
   claim if fails { identical(self, old self) }
@@ -178,6 +198,31 @@ pub fn Game.play(edit self, seat: Seat, move: Move) -> Turn fails Refusal {
           and @market == served
           and every at, player in old @players { @players[at].relatives == player.relatives }
       }
+  }
+
+  // The move costs its player that card, and nobody else anything.
+  claim if succeeds {
+    is_paid_for(move, (old @players)[seat].hand, @players[seat].hand)
+      and every at, player in old @players {
+        @players[at].has_left == player.has_left
+          and (at == seat or @players[at].hand == player.hand)
+      }
+  }
+
+  // The turn goes around the table, each day is opened by its own seat, and the last ends the game.
+  claim if succeeds {
+    if result.day_end is none {
+      is_next(@players, seat + 1, @turn)
+    } else if old @day == @players.size {
+      @turn is none
+    } else {
+      is_next(@players, old @day, @turn)
+    }
+  }
+
+  // Silent players discard, so this means that their day can't go on for good.
+  claim if succeeds and move is :discard(_) and result.day_end is none {
+    places_in(@market) < places_in(old @market)
   }
 
   claim @players.size == old @players.size
@@ -290,19 +335,51 @@ fn Game.end_day(edit self) -> DayEnd {
   day_end
 }
 
+spec fn has_two_present(players: [Player]) -> Bool {
+  any one in 0..players.size {
+    any other in 0..one { not players[one].has_left and not players[other].has_left }
+  }
+}
+
+// Going around the table from a seat, `turn` skips just those who have left. It's none if there's
+// nobody to play against.
+spec fn is_next(players: [Player], from: Int, turn: Seat?) -> Bool {
+  seat = turn else return not has_two_present(players)
+  has_two_present(players)
+    and seat < players.size
+    and not players[seat].has_left
+    and every at, player in players {
+      is_skipped = if from <= seat { from <= at < seat } else { from <= at or at < seat }
+      if is_skipped { player.has_left }
+    }
+}
+
 // The first player who's still here, from a seat onward. It's none if too few are left to play.
 fn next_to_play(players: [Player], from: Int) -> Seat? {
+  claim is_next(players, from, result)
+
   seats = seats_present(players)
   if seats.size < min_players { return none }
   seats.first_where(seat => seat >= from) else seats[0]
 }
 
 fn seats_present(players: [Player]) -> List<Seat> {
+  claim every seat in result { seat < players.size and not players[seat].has_left }
+  claim every seat, player in players { player.has_left or result.has(seat) }
+  claim every at in 0..result.size {
+    every earlier in 0..at { result[earlier] < result[at] }
+  }
+
   List.filled_by(players.size, seat => Seat(seat)).filter(seat => not players[seat].has_left)
 }
 
 // The player's turns are skipped from now on. Their relatives and stools stay in the queues.
 pub fn Game.leave(edit self, seat: Seat) {
+  spec leaver = Player { ..(old @players)[seat], has_left: true }
+  claim identical(self, Game { ..old self, players: @players, turn: @turn })
+  claim @players == (old @players).with_item_at(seat, leaver)
+  claim if old @turn is some(turn) { is_next(@players, turn, @turn) } else { @turn is none }
+
   @players[seat].has_left = true
   if @turn is some(turn) { @turn = next_to_play(@players, turn) }
 }
@@ -311,6 +388,13 @@ pub fn Game.scores(self) -> List<Int> { @players.map(player => player.score) }
 
 // The best scorers among those who stayed.
 pub fn Game.winners(self) -> List<Seat> {
+  claim every seat in result { seat < @players.size }
+  claim every seat, player in @players {
+    result.has(seat)
+      == (not player.has_left
+        and every rival in @players { rival.has_left or rival.score <= player.score })
+  }
+
   seats = seats_present(@players)
   best = seats.map(seat => @players[seat].score).max()
   seats.filter(seat => @players[seat].score == best)
