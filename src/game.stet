@@ -1,9 +1,11 @@
 // A whole game: hands, turns, scores and days. Its secrets are private to this module.
+part secrets, secrets_lemmas
+
 import random { Rng }
 import ./customer { Customer, Dumpling, Name }
 import ./deal { Deal, PlayerCount, max_players, min_players }
 import ./market { Lane, Market, Objection, Side, Visit, is_in_crowd }
-import ./queue { Place }
+import ./queue { Place, first_separated, head, tail }
 
 pub const first_choice_points = 3
 pub const second_choice_points = 1
@@ -172,6 +174,19 @@ pub fn Game.play(edit self, seat: Seat, move: Move) -> Turn fails Refusal {
   claim if fails { identical(self, old self) }
   claim if succeeds {
     old @turn == seat and (old @players)[seat].hand.has(card_for(move))
+  }
+
+  // With the turn and the card, a move is refused just when the market objects, and for its reason.
+  claim if old @turn is none {
+    fails :game_over
+  } else if old @turn != seat {
+    fails :not_your_turn
+  } else if not (old @players)[seat].hand.has(card_for(move)) {
+    fails :no_card(card) and card == card_for(move)
+  } else if after_move(old @market, seat, move) fails objection {
+    fails :objection(given) and given == objection
+  } else {
+    succeeds
   }
 
   // A player whose move is refused can always discard.
@@ -420,28 +435,4 @@ fn see_lane(lane: Lane, seat: Seat) -> SeenLane {
   })
 
   SeenLane { stock: lane.stock, queue }
-}
-
-// The places are the same, unless they're a rival's stools for different guests.
-spec fn look_alike(one: Place, other: Place, seat: Seat) -> Bool {
-  one == other
-    or (one is :stool(x) and other is :stool(y) and x.saver == y.saver and x.saver != seat)
-}
-
-// A view doesn't depend on the rivals' hands, relatives or guests, or on the cards and days to
-// come.
-pub proof fn view_keeps_secrets(one: Game, other: Game, seat: Seat) {
-  require one.day == other.day, one.turn == other.turn
-  require seat < one.players.size, one.players.size == other.players.size
-  require one.players[seat] == other.players[seat]
-  require every at, player in one.players { player.score == other.players[at].score }
-  require every side in 0..2 {
-    x = one.market.lanes[side]
-    y = other.market.lanes[side]
-    x.stock == y.stock
-      and x.queue.size == y.queue.size
-      and every at, place in x.queue { look_alike(place, y.queue[at], seat) }
-  }
-
-  claim one.view(seat) == other.view(seat)
 }

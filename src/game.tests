@@ -145,6 +145,25 @@ test "only the player who saved a place learns who it's for" {
   expect for_bao.view(1).relatives == [:bao, :cora]
 }
 
+test "on any day, a place can be saved for a rival's relative" (
+  seed: Int,
+  player_count: PlayerCount,
+) {
+  var game = Game(seed, player_count)
+  while game.turn is some(seat) {
+    rival = game.players[(seat + 1) % player_count]
+    back = game.market.lane(:a).queue.size + 1
+    game.players[seat].hand[0] = :save
+    for person in game.market.waiting() {
+      if rival.relatives.has(person.name) and person.kin is :alone {
+        expect refusal_of(game, seat, :save(person.name, :a, back)) is none
+      }
+    }
+
+    _ = game.discard_any()
+  }
+}
+
 test "a stool belongs to whoever saved it, in any seat" {
   saver = each(1, 2)
   var game = Game(1, 3)

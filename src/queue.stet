@@ -28,9 +28,44 @@ pub spec fn is_together(queue: [Place]) -> Bool {
   }
 }
 
-// Returns a parent or a child who isn't next to the other, if there is one.
+spec fn is_separated_at(queue: [Place], at: Int) -> Bool {
+  0 <= at < queue.size and queue[at] is :customer(person) and match person.kin {
+    :alone => false
+    :parent_of(_) => not (at + 1 < queue.size and is_pair(queue[at], queue[at + 1]))
+    :child_of(_) => not (at > 0 and is_pair(queue[at - 1], queue[at]))
+  }
+}
+
+pub spec fn first_separated(queue: [Place]) -> Customer? {
+  opaque
+  at = range_list(0, queue.size).find_where(at => is_separated_at(queue, at)) else return none
+  if queue[at] is :customer(person) { person } else { none }
+}
+
+pub spec fn differ_only_in_stools(one: [Place], other: [Place]) -> Bool {
+  one.size == other.size and every at, place in one {
+    place == other[at] or (place is :stool(_) and other[at] is :stool(_))
+  }
+}
+
+pub proof fn separation_ignores_stools(one: [Place], other: [Place]) {
+  about first_separated(one), first_separated(other)
+  claim if differ_only_in_stools(one, other) { first_separated(one) == first_separated(other) }
+
+  unfold first_separated(one)
+  unfold first_separated(other)
+}
+
+pub proof fn finding_ignores_stools(one: [Place], other: [Place], person: Customer) {
+  claim if differ_only_in_stools(one, other) {
+    one.find(:customer(person)) == other.find(:customer(person))
+  }
+}
+
+// Returns the first parent or child who isn't next to the other, if there is one.
 pub fn find_separated(queue: [Place]) -> Customer? {
   claim (result is none) == is_together(queue)
+  claim result == first_separated(queue)
 
   for at, place in queue {
     :customer(person) = place else continue
