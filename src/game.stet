@@ -127,17 +127,33 @@ table card_for(move: Move) -> Card {
   :discard(card) => card
 }
 
+spec fn worth(visit: Visit) -> Int {
+  if visit.bought is none { return 0 }
+  if visit.bought == visit.customer.first_choice { 3 } else { 1 }
+}
+
 // What a player with these relatives deserves for these visits.
 spec fn earned(relatives: [Name], visits: [Visit]) -> Int {
-  visits.sum(visit => {
-    if not relatives.has(visit.customer.name) { return 0 }
-    if visit.bought is none {
-      0
-    } else if visit.bought == visit.customer.first_choice {
-      3
-    } else {
-      1
-    }
+  visits.sum(visit => if relatives.has(visit.customer.name) { worth(visit) } else { 0 })
+}
+
+spec fn credits_to(seat: Seat, relatives: [Name], visits: [Visit]) -> [Credit] {
+  visit = visits.last() else return []
+  earlier = credits_to(seat, relatives, visits[..visits.size - 1])
+  if not relatives.has(visit.customer.name) { return earlier }
+  earlier + [Credit { seat, relative: visit.customer.name, points: worth(visit) }]
+}
+
+// A credit for each visit of each player's relatives, in the order of the seats.
+spec fn credits_for(players: [Player], visits: [Visit]) -> [Credit] {
+  player = players.last() else return []
+  seat = players.size - 1
+  credits_for(players[..seat], visits) + credits_to(seat, player.relatives, visits)
+}
+
+spec fn still_waiting(market: Market, relatives: [Name]) -> [Name] {
+  relatives.filter(name => any person in market.crowd {
+    person.name == name and not market.served.has(person)
   })
 }
 
@@ -165,6 +181,15 @@ spec fn after_both_serve(market: Market) -> (Market, [Service; 2]) {
   (halfway, at_a) = after_service(market, :a)
   (after, at_b) = after_service(halfway, :b)
   (after, [at_a, at_b])
+}
+
+spec fn is_seen_as(move: Move, action: Action) -> Bool {
+  match move {
+    :swap => action == :swapped
+    :save(_, side, place) => action == :saved(side, place)
+    :invite(guest, host) => action == :invited(guest, host)
+    :discard(card) => action == :discarded(card)
+  }
 }
 
 spec fn places_in(market: Market) -> Int { market.lanes[0].queue.size + market.lanes[1].queue.size }
@@ -249,14 +274,35 @@ pub fn Game.play(edit self, seat: Seat, move: Move) -> Turn fails Refusal {
     }
   }
 
+  // The room is told of just the relatives who were served, and of the rest once the day is over.
+  claim if succeeds {
+    result.credits
+      == credits_for(old @players, result.services[0].visits + result.services[1].visits)
+  }
+
+  claim if succeeds and result.day_end is some(day_end) {
+    (served, _) = after_both_serve(after_move(old @market, seat, move))
+    day_end.day == old @day
+      and day_end.unserved.size == @players.size
+      and every at, player in old @players {
+        day_end.unserved[at] == still_waiting(served, player.relatives)
+      }
+  }
+
+  claim if succeeds { result.seat == seat and is_seen_as(move, result.action) }
+
   turn = @turn else fail Refusal.game_over
   if seat != turn { fail Refusal.not_your_turn }
   card = card_for(move)
   in_hand = @players[seat].hand.find(card) else fail Refusal.no_card(card)
   action = act(edit @market, seat, move) catch objection { fail Refusal.objection(objection) }
 
+  // These steps make the proofs quicker and steadier.
+  prove after_move(old @market, seat, move) returns moved and moved == @market
+  spec moved_market = @market
   @players[seat].hand[in_hand] = draw(edit @deck, edit @rng)
   services = [serve(edit @market, :a), serve(edit @market, :b)]
+  prove after_both_serve(moved_market) == (@market, services)
   credits = score(edit @players, services[0].visits + services[1].visits)
   @turn = next_to_play(@players, seat + 1)
   day_end = if @market.is_over() { @end_day() } else { none }
@@ -291,6 +337,8 @@ fn draw(edit deck: List<Card>, edit rng: Rng) -> Card {
 }
 
 fn serve(edit market: Market, side: Side) -> Service {
+  claim after_service(old market, side) == (market, result)
+
   front = market.lane(side).queue.first()
   stool_of: Seat? = if front is some(:stool(stool)) { stool.saver } else { none }
   Service { side, stool_of, visits: market.serve(side) }
@@ -307,9 +355,17 @@ fn score(edit players: [Player], visits: [Visit]) -> List<Credit> {
       and players[at].score == player.score + earned(player.relatives, visits)
   }
 
+  claim result == credits_for(old players, visits)
+
   var credits = List<Credit>()
   for seat in 0..players.size {
-    for visit in visits {
+    invariant credits == credits_for((old players)[..seat], visits)
+
+    for done, visit in visits {
+      invariant credits
+        == credits_for((old players)[..seat], visits)
+          + credits_to(seat, (old players)[seat].relatives, visits[..done])
+
       if not players[seat].relatives.has(visit.customer.name) { continue }
       players[seat].score += points_for(visit)
       credits.push(Credit { seat, relative: visit.customer.name, points: points_for(visit) })
@@ -327,6 +383,11 @@ spec fn next_deal(game: Game) -> Deal {
 
 // There's a day for each player, so that each goes first once.
 fn Game.end_day(edit self) -> DayEnd {
+  claim result.day == old @day and result.unserved.size == @players.size
+  claim every seat, player in old @players {
+    result.unserved[seat] == still_waiting(old @market, player.relatives)
+  }
+
   // The new market and the new families come from one deal.
   claim if old @day != @players.size {
     dealt = next_deal(old self)
