@@ -157,9 +157,10 @@ spec fn still_waiting(market: Market, relatives: [Name]) -> [Name] {
   })
 }
 
-// The market once this player's card has done its work, before anyone is served.
-spec fn after_move(market: Market, seat: Seat, move: Move) -> Market fails Objection {
-  var after = market
+// The market once this player's card has done its work, before anyone is served. Only claims call
+// this and the next two, which check `act` and `serve`, and so mustn't be merged with them.
+fn after_move(market: Market, seat: Seat, move: Move) -> Market fails Objection {
+  var after = copy market
   if move is :swap { after.swap_tails() }
   if move is :save(guest, side, place) { after.save_place(guest, side, place, saver: seat) }
   if move is :invite(guest, host) { after.invite(guest, host) }
@@ -167,8 +168,8 @@ spec fn after_move(market: Market, seat: Seat, move: Move) -> Market fails Objec
 }
 
 // The market once a cart has served its front place, and what happened there.
-spec fn after_service(market: Market, side: Side) -> (Market, Service) {
-  var after = market
+fn after_service(market: Market, side: Side) -> (Market, Service) {
+  var after = copy market
   visits = after.serve(side)
   if market.lanes[Int(side)].queue.first() is some(:stool(stool)) {
     return (after, Service { side, stool_of: stool.saver, visits })
@@ -177,7 +178,7 @@ spec fn after_service(market: Market, side: Side) -> (Market, Service) {
   (after, Service { side, stool_of: none, visits })
 }
 
-spec fn after_both_serve(market: Market) -> (Market, [Service; 2]) {
+fn after_both_serve(market: Market) -> (Market, [Service; 2]) {
   (halfway, at_a) = after_service(market, :a)
   (after, at_b) = after_service(halfway, :b)
   (after, [at_a, at_b])
@@ -221,7 +222,7 @@ pub fn Game.play(edit self, seat: Seat, move: Move) -> Turn fails Refusal {
 
   // The market changes by just the move and one service at each cart, and the turn reports those.
   claim if succeeds {
-    after_move(old @market, seat, move) returns moved and {
+    after_move(old @market, seat, move) returns moved and after_both_serve(moved) returns _ and {
       (served, services) = after_both_serve(moved)
       result.services == services and if result.day_end is none { @market == served }
     }
@@ -302,7 +303,8 @@ pub fn Game.play(edit self, seat: Seat, move: Move) -> Turn fails Refusal {
   spec moved_market = @market
   @players[seat].hand[in_hand] = draw(edit @deck, edit @rng)
   services = [serve(edit @market, :a), serve(edit @market, :b)]
-  prove after_both_serve(moved_market) == (@market, services)
+  prove after_both_serve(moved_market) returns _
+    and after_both_serve(moved_market) == (@market, services)
   credits = score(edit @players, services[0].visits + services[1].visits)
   @turn = next_to_play(@players, seat + 1)
   day_end = if @market.is_over() { @end_day() } else { none }
@@ -337,7 +339,8 @@ fn draw(edit deck: List<Card>, edit rng: Rng) -> Card {
 }
 
 fn serve(edit market: Market, side: Side) -> Service {
-  claim after_service(old market, side) == (market, result)
+  claim after_service(old market, side) returns _
+    and after_service(old market, side) == (market, result)
 
   front = market.lane(side).queue.first()
   stool_of: Seat? = if front is some(:stool(stool)) { stool.saver } else { none }

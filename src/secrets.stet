@@ -65,3 +65,79 @@ pub proof fn refusals_keep_secrets(one: Game, other: Game, seat: Seat, move: Mov
 
   objections_agree(one.market, other.market, seat, move)
 }
+
+// The moves are the same, unless a rival saves the same place for different guests.
+spec fn moves_look_alike(one: Move, other: Move, mover: Seat, seat: Seat) -> Bool {
+  one == other
+    or (mover != seat
+      and one is :save(_, side, place)
+      and other is :save(_, other_side, other_place)
+      and (side, place) == (other_side, other_place))
+}
+
+spec fn customers_of(service: Service) -> [Customer] { service.visits.map(visit => visit.customer) }
+
+// What the rules do give away: who comes up to each cart and whose relatives they are, and when
+// the day ends, everyone's relatives.
+spec fn reveal_the_same(one: Game, turn: Turn, other: Game, other_turn: Turn) -> Bool {
+  customers_of(turn.services[0]) == customers_of(other_turn.services[0])
+    and customers_of(turn.services[1]) == customers_of(other_turn.services[1])
+    and every at in 0..min(one.players.size, other.players.size) {
+      relatives = one.players[at].relatives
+      other_relatives = other.players[at].relatives
+      (turn.day_end is none or relatives == other_relatives)
+        and every visit in turn.services[0].visits + turn.services[1].visits {
+          relatives.has(visit.customer.name) == other_relatives.has(visit.customer.name)
+        }
+    }
+}
+
+fn played(game: Game, seat: Seat, move: Move) -> (Game, Turn)? {
+  var trial = copy game
+  turn = trial.play(seat, move) catch _ { return none }
+  (trial, turn)
+}
+
+// A turn tells the room nothing more. For the rest of the day the games still look alike, apart
+// from any card that this player draws, so no later board, refusal or turn tells either.
+pub proof fn turns_keep_secrets(
+  one: Game,
+  other: Game,
+  seat: Seat,
+  mover: Seat,
+  move: Move,
+  other_move: Move,
+) {
+  require games_look_alike(one, other, seat), moves_look_alike(move, other_move, mover, seat)
+  claim if played(one, mover, move) returns some((after, turn))
+      and played(other, mover, other_move) returns some((other_after, other_turn))
+      and reveal_the_same(one, turn, other, other_turn) {
+    turn == other_turn
+      and if turn.day_end is none
+          and (mover != seat or after.players[seat].hand == other_after.players[seat].hand) {
+            games_look_alike(after, other_after, seat)
+          }
+  }
+
+  turn_in_full(one, mover, move)
+  turn_in_full(other, mover, other_move)
+  if played(one, mover, move) returns some((after, turn))
+      and played(other, mover, other_move) returns some((other_after, other_turn))
+      and reveal_the_same(one, turn, other, other_turn) {
+    moved = after_move(one.market, mover, move)
+    other_moved = after_move(other.market, mover, other_move)
+    moves_agree(one.market, other.market, seat, mover, move, other_move)
+    both_services_agree(moved, other_moved, seat)
+    play = Play { before: one, move, served: after_both_serve(moved).0, after, turn }
+    other_play = Play {
+      before: other,
+      move: other_move,
+      served: after_both_serve(other_moved).0,
+      after: other_after,
+      turn: other_turn,
+    }
+
+    reports_agree(play, other_play, seat, mover)
+    if turn.day_end is none { games_stay_alike(play, other_play, seat, mover) }
+  }
+}
