@@ -1,6 +1,13 @@
 // These tests run the real main on a simulated network and clock.
+import random { Rng }
 import tasks
 import server/scenarios { checkpoint, close, send_sigterm, wait, write_bytes }
+import ./board
+import ./command
+import ./deal { PlayerCount }
+import ./game { Card, Game, Seat, View }
+import ./market { Side }
+import ./story
 
 const welcome = "Welcome to Two Dumpling Queues! Type: join ROOM NAME, or help\n"
 
@@ -237,5 +244,137 @@ test "a player who stops reading doesn't delay the others, and loses their seat"
 
     wait(2m)
     expect receive("ann") == "deaf leaves. Here: ann.\n"
+  })
+}
+
+test "without a seed, no game gives away another's deal" with scenarios {
+  scenarios.run(main, settings: ["--listen", "127.0.0.1:8090"], () => {
+    gather("tea", ["ann", "bob"])
+    gather("cake", ["cy", "di"])
+    first = send("ann", "start\n")
+    next_door = send("cy", "start\n")
+    _ = send("bob", "leave\njoin tea bob\n")
+    _ = receive("ann")
+    second = send("ann", "start\n")
+    markets =
+      [first, next_door, second].map(text => Text(text.cut_text("CART A").1 else panic("no board")))
+    expect Set.of(markets).size == 3
+  })
+}
+
+// A game that's played beside the server's, to work out all that each player should be sent.
+type Mirror { game: Game, players: List<Text>, present: List<Seat>, reported_ms: Int = 0 }
+
+// Expects that everyone still here gets the news, and then their own board or the ending, and that
+// nobody else gets anything. `reply` is what the seat that caused it has read so far.
+fn Mirror.expect_report(edit self, news: Str, cause: Seat, reply: Str) {
+  @reported_ms = checkpoint().at
+  ending = story.of_ending(@game.scores(), @game.winners(), @players)
+  for seat, player in @players {
+    if not @present.has(seat) {
+      expect send(player, "look\n") == "No: You aren't in a room. Type: join ROOM NAME\n"
+      continue
+    }
+
+    rest = if @game.turn is none {
+      "{ending}\nTo play again, type: start\n"
+    } else {
+      @board_for(seat)
+    }
+
+    expect "{if seat == cause { reply } else { "" }}{receive(player)}" == "\n{news}\n\n{rest}"
+  }
+}
+
+fn Mirror.time_on_turn(self) -> Duration { Duration.from_ms(checkpoint().at - @reported_ms) }
+
+fn Mirror.board_for(self, seat: Seat) -> Text { board.draw(@game.view(seat), @players) + "\n" }
+
+fn Mirror.try_move(edit self, seat: Seat, line: Str) {
+  :play(move) = command.parse(line) else panic("not a move: {line}")
+  reply = send(@players[seat], "{line}\n")
+  turn = @game.play(seat, move) catch refusal {
+    expect reply == "No: {story.of_refusal(refusal)}\n"
+    expect @players.all(player => receive(player) == "")
+    return
+  }
+
+  @expect_report(story.of_turn(turn, @players), seat, reply)
+}
+
+fn Mirror.time_out(edit self, seat: Seat) {
+  wait(181s - @time_on_turn())
+  turn = @game.play(seat, :discard(@game.view(seat).hand[0]))
+  @expect_report("{@players[seat]} is out of time.\n{story.of_turn(turn, @players)}", seat, "")
+}
+
+fn Mirror.leave(edit self, seat: Seat, hangs_up: Bool) {
+  if hangs_up {
+    close(@players[seat])
+    expect receive(@players[seat]) == welcome  // This is a new connection.
+  } else {
+    expect send(@players[seat], "leave\n") == "You leave tea.\n"
+  }
+
+  @game.leave(seat)
+  @present.retain(other => other != seat)
+  roll_call = @present.map(other => @players[other]).join(", ")
+  @expect_report("{@players[seat]} leaves. Here: {roll_call}.", seat, "")
+}
+
+fn random_move(view: View, edit rng: Rng) -> Text {
+  names = (view.lanes[0].queue + view.lanes[1].queue).filter_map(
+    place => if place is :customer(person) { person.name } else { none }
+  )
+  one = names[rng.below(names.size)].name
+  other = names[rng.below(names.size)].name
+  card = Card.all[rng.below(Card.all.size)]
+  if rng.below(8) == 0 { return "discard {card.name}" }
+  match card {
+    :swap => "swap"
+    :save => "save {one} {Side.all[rng.below(2)].name}{3 + rng.below(3)}"
+    :invite => "invite {one} {other}"
+  }
+}
+
+// Plays a game to its end among those in the room, and returns the names of those who stayed.
+fn play_mirrored(seed: Int, players: [Text], edit rng: Rng) -> List<Text> {
+  present = List.filled_by(players.size, seat => Seat(seat))
+  var mirror = Mirror { game: Game(seed, players.size), players, present }
+  mirror.expect_report(
+    "{players[0]} starts the game. To learn it, type: rules",
+    0,
+    send(players[0], "start\n"),
+  )
+
+  while mirror.game.turn is some(seat) {
+    anyone = mirror.present[rng.below(mirror.present.size)]
+    match rng.below(40) {
+      _ if mirror.time_on_turn() > 2m => mirror.time_out(seat)
+      0 => mirror.leave(anyone, hangs_up: rng.below(2) == 0)
+      1..=3 => mirror.time_out(seat)
+      4..=7 => expect send(players[anyone], "look\n") == mirror.board_for(anyone)
+      8..=12 => mirror.try_move(anyone, random_move(mirror.game.view(anyone), edit rng))
+      else => mirror.try_move(seat, random_move(mirror.game.view(seat), edit rng))
+    }
+  }
+
+  mirror.present.map(seat => players[seat])
+}
+
+test "each player is sent their own view and refusals, the room's news, and nothing else" (
+  seed: Int,
+  player_count: PlayerCount,
+) with scenarios {
+  scenarios.run(main, settings: ["--listen", "127.0.0.1:8090", "--seed={seed}"], () => {
+    var rng = random.stream(seed, 1)
+    players = List.filled_by(player_count, seat => "p{seat}")
+    gather("cake", ["onlooker"])
+    gather("tea", players)
+    stayers = play_mirrored(seed, players, edit rng)
+
+    // In a second game, they sit in other seats if someone has left.
+    if stayers.size >= 2 { _ = play_mirrored(seed, stayers, edit rng) }
+    expect receive("onlooker") == ""
   })
 }
