@@ -80,6 +80,14 @@ test "a player's slips are forgiven, but a stranger's protocol isn't" with scena
   })
 }
 
+test "a line may have 256 bytes, and no more" with scenarios {
+  with_server(() => {
+    gather("tea", ["ann"])
+    expect send("ann", "{"leave".pad_end(257)}\n") == "No: That line is too long.\n"
+    expect send("ann", "{"leave".pad_end(256)}\n") == "You leave tea.\n"
+  })
+}
+
 test "only a client without a seat is dropped for silence" with scenarios {
   with_server(() => {
     gather("tea", ["ann"])
@@ -223,6 +231,20 @@ test "a silent player discards after three minutes, and each turn has its own ti
     expect receive("bob").starts_with("\nann is out of time.\nann discards a swap.\n")
     wait(170s)
     expect send("bob", "discard save\n").starts_with("\nbob discards a save.\n")
+  })
+}
+
+test "a turn's time starts again if someone leaves, but not for anything else" with scenarios {
+  with_server(() => {
+    gather("tea", ["ann", "bob", "cy"])
+    _ = send("ann", "start\n")
+    wait(170s)
+    _ = send("cy", "leave\n")
+    wait(170s)
+    expect not send("bob", "look\nhelp\nstart\nswap\n").contains("out of time")
+    _ = send("cy", "join tea cy\n")
+    wait(11s)
+    expect receive("bob").starts_with("\nann is out of time.\n")
   })
 }
 

@@ -44,3 +44,28 @@ test "a refusal names the parent first, whichever of the two was found" {
   )
   expect of_objection(:separates(person)) == "That would separate Mei from their child Kit."
 }
+
+test of_action {
+  :swapped              => "swaps the tails at the crossing"
+  :invited(:hana, :jun) => "has Hana cut in behind Jun"
+  :discarded(:invite)   => "discards an invite"
+}
+
+test of_refusal {
+  :game_over                       => "The game is over."
+  :no_card(:save)                  => "You have no save card."
+  :objection(:not_waiting(:tao))   => "Tao isn't in either queue."
+  :objection(:not_friends)         => "It takes two friends, who are in the same club."
+  :objection(:already_there)       => "They're already standing there."
+  :objection(:no_such_place(2, 2)) => "In that queue you can only save place 2."
+  :objection(:no_such_place(4, 9)) => "In that queue you can save a place from 4 to 9."
+}
+
+test "a relative who leaves hungry is still revealed" {
+  credits = [
+    Credit { seat: 1, relative: :ada, points: 3 },
+    Credit { seat: 0, relative: :mei, points: 0 },
+  ]
+  expect of_visit(Visit { side: :a, customer: mei, bought: none }, credits, players)
+    == "Mei leaves hungry. That's ann's relative: +0."
+}
