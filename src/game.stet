@@ -363,8 +363,21 @@ fn score(edit players: [Player], visits: [Visit]) -> List<Credit> {
   var credits = List<Credit>()
   for seat in 0..players.size {
     invariant credits == credits_for((old players)[..seat], visits)
+    invariant every at, player in old players {
+      players[at] == Player { ..player, score: players[at].score }
+        and players[at].score
+          == player.score + if at < seat { earned(player.relatives, visits) } else { 0 }
+    }
 
+    spec before = players
     for done, visit in visits {
+      invariant players[seat].score
+        == before[seat].score + earned(before[seat].relatives, visits[..done])
+      invariant every at, player in before {
+        players[at] == Player { ..player, score: players[at].score }
+          and (at == seat or players[at].score == player.score)
+      }
+
       invariant credits
         == credits_for((old players)[..seat], visits)
           + credits_to(seat, (old players)[seat].relatives, visits[..done])

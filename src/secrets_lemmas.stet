@@ -77,28 +77,44 @@ spec fn are_waiting_friends(market: Market, guest: Customer, host: Customer) -> 
     and guest.club == host.club
 }
 
+proof fn each_friend_is_in_one_queue(market: Market, guest: Customer, host: Customer) {
+  require are_waiting_friends(market, guest, host)
+
+  spec a = market.lanes[0].queue
+  spec b = market.lanes[1].queue
+  claim (a.find(:customer(guest)) is none) != (b.find(:customer(guest)) is none)
+  claim (stepped_out(a, guest).find(:customer(host)) is none)
+    != (stepped_out(b, guest).find(:customer(host)) is none)
+
+  prove a.count_of(:customer(guest)) + b.count_of(:customer(guest)) == 1
+  prove a.count_of(:customer(host)) + b.count_of(:customer(host)) == 1
+}
+
+proof fn objection_is_to_cutting_in(market: Market, seat: Seat, guest: Customer, host: Customer) {
+  require are_waiting_friends(market, guest, host)
+
+  spec a = market.lanes[0].queue
+  spec move = Move.invite(guest.name, host.name)
+  claim objection_to(market, seat, move) == objection_to_friends(market, guest, host) by {
+    cases a.find(:customer(guest)) is none, stepped_out(a, guest).find(:customer(host)) is none
+  }
+
+  each_friend_is_in_one_queue(market, guest, host)
+}
+
 proof fn invitation_is_cutting_in(market: Market, seat: Seat, guest: Customer, host: Customer) {
   require are_waiting_friends(market, guest, host)
 
   spec a = market.lanes[0].queue
   spec b = market.lanes[1].queue
-  spec move = Move.invite(guest.name, host.name)
-  claim objection_to(market, seat, move) == objection_to_friends(market, guest, host) by {
-    cases a.has(:customer(guest)), a.has(:customer(host))
-  }
-
-  claim if after_move(market, seat, move) returns moved {
+  claim if after_move(market, seat, :invite(guest.name, host.name)) returns moved {
     moved.lanes[0].queue == cut_in(a, guest, host)
       and moved.lanes[1].queue == cut_in(b, guest, host)
   } by {
-    cases a.has(:customer(guest)), a.has(:customer(host))
+    cases a.find(:customer(guest)) is none, stepped_out(a, guest).find(:customer(host)) is none
   }
 
-  prove a.count_of(:customer(guest)) + b.count_of(:customer(guest)) == 1
-  prove a.count_of(:customer(host)) + b.count_of(:customer(host)) == 1
-  prove (a.find(:customer(guest)) is none) != (b.find(:customer(guest)) is none)
-  prove (stepped_out(a, guest).find(:customer(host)) is none)
-    != (stepped_out(b, guest).find(:customer(host)) is none)
+  each_friend_is_in_one_queue(market, guest, host)
 }
 
 proof fn cutting_in_agrees(
@@ -133,8 +149,8 @@ proof fn invite_objections_agree(
   if waiting_named(one, guest_name) is some(guest)
       and waiting_named(one, host_name) is some(host)
       and are_waiting_friends(one, guest, host) {
-    invitation_is_cutting_in(one, seat, guest, host)
-    invitation_is_cutting_in(other, seat, guest, host)
+    objection_is_to_cutting_in(one, seat, guest, host)
+    objection_is_to_cutting_in(other, seat, guest, host)
     cutting_in_agrees(one.lanes[0].queue, other.lanes[0].queue, seat, guest, host)
     cutting_in_agrees(one.lanes[1].queue, other.lanes[1].queue, seat, guest, host)
   }
