@@ -98,22 +98,10 @@ pub spec fn without(queue: [Place], person: Customer) -> [Place] {
 
 pub proof fn without_absent(queue: [Place], person: Customer) {
   claim if queue.count_of(:customer(person)) == 0 { without(queue, person) == queue }
-
-  unfold without(queue, person)
-  if queue.count_of(:customer(person)) == 0 {
-    filter_all(queue, place => place != :customer(person))
-  }
 }
 
 // `longer` is `queue` with the customer put in at one place.
 pub proof fn without_place(longer: [Place], queue: [Place], at: Int, person: Customer) {
   require 0 <= at <= queue.size, longer == queue[..at] + [:customer(person)] + queue[at..]
   claim without(longer, person) == without(queue, person)
-
-  unfold without(longer, person)
-  unfold without(queue, person)
-  filter_join(queue[..at] + [:customer(person)], queue[at..], place => place != :customer(person))
-  filter_join(queue[..at], [:customer(person)], place => place != :customer(person))
-  filter_join(queue[..at], queue[at..], place => place != :customer(person))
-  prove queue[..at] + queue[at..] == queue
 }

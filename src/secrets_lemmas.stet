@@ -131,7 +131,6 @@ proof fn cutting_in_agrees(
 
   queue.finding_ignores_stools(one, other, guest)
   queue.finding_ignores_stools(stepped_out(one, guest), stepped_out(other, guest), host)
-  queue.separation_ignores_stools(cut_in(one, guest, host), cut_in(other, guest, host))
 }
 
 proof fn invite_objections_agree(
@@ -194,11 +193,6 @@ proof fn moves_agree(
 proof fn swaps_agree(one: Market, other: Market, seat: Seat, mover: Seat) {
   require markets_look_alike(one, other, seat)
   claim stay_alike(one, other, seat, mover, :swap, :swap)
-
-  [a, b] = one.lanes
-  [c, d] = other.lanes
-  prove queues_look_alike(head(a.queue) + tail(b.queue), head(c.queue) + tail(d.queue), seat)
-  prove queues_look_alike(head(b.queue) + tail(a.queue), head(d.queue) + tail(c.queue), seat)
 }
 
 proof fn saves_agree(
@@ -253,13 +247,9 @@ proof fn leaving_agrees(one: [Place], other: [Place], seat: Seat, person: Custom
   require queues_look_alike(one, other, seat)
   claim queues_look_alike(queue.without(one, person), queue.without(other, person), seat)
 
-  unfold queue.without(one, person)
-  unfold queue.without(other, person)
   if one.size > 0 {
     last = one.size - 1
     leaving_agrees(one[..last], other[..last], seat, person)
-    unfold queue.without(one[..last], person)
-    unfold queue.without(other[..last], person)
   }
 }
 
@@ -344,19 +334,6 @@ proof fn credits_agree(one: [Player], other: [Player], visits: [Visit]) {
   }
 }
 
-proof fn earnings_agree(one: [Player], other: [Player], visits: [Visit]) {
-  require one.size == other.size
-  require every visit in visits {
-    every at, player in one {
-      player.relatives.has(visit.customer.name) == other[at].relatives.has(visit.customer.name)
-    }
-  }
-
-  claim every at, player in one {
-    earned(player.relatives, visits) == earned(other[at].relatives, visits)
-  }
-}
-
 proof fn next_players_agree(
   one: [Player],
   other: [Player],
@@ -432,17 +409,11 @@ proof fn reports_agree(one: Play, other: Play, seat: Seat, mover: Seat) {
   require is_reported(one, mover), is_reported(other, mover)
   claim one.turn == other.turn
 
-  unfold is_reported(one, mover)
-  unfold is_reported(other, mover)
   credits_agree(
     one.before.players,
     other.before.players,
     one.turn.services[0].visits + one.turn.services[1].visits,
   )
-  prove one.served.is_over() == other.served.is_over()
-  prove every player in one.before.players {
-    still_waiting(one.served, player.relatives) == still_waiting(other.served, player.relatives)
-  }
 }
 
 proof fn games_stay_alike(one: Play, other: Play, seat: Seat, mover: Seat) {
@@ -452,13 +423,6 @@ proof fn games_stay_alike(one: Play, other: Play, seat: Seat, mover: Seat) {
     games_look_alike(one.after, other.after, seat)
   }
 
-  unfold is_carried_on(one, mover)
-  unfold is_carried_on(other, mover)
-  earnings_agree(
-    one.before.players,
-    other.before.players,
-    one.turn.services[0].visits + one.turn.services[1].visits,
-  )
   next_players_agree(
     one.after.players,
     other.after.players,
