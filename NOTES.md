@@ -29,6 +29,7 @@ SPEC.md is a short brief, so these were decided here. The owner may want them ot
 - Cart A serves before cart B. A parent and child are served in one turn, the parent first. A customer who finds nothing they like leaves hungry.
 - A customer may have several stools. One whose guest has been served already wastes its cart's turn.
 - A relative is revealed when they're served, or when the day ends.
+- The room is told which card is played or discarded. It sees who a stool was for when they come over to it.
 - An invitation that would leave everyone where they are is refused.
 - A player who hasn't moved in 3 minutes discards a card. The time starts again if someone leaves.
 - Leaving or losing the connection gives up the seat for good, and any chance of winning. The relatives stay in line. If only one player remains, they win at once.

@@ -50,13 +50,34 @@ She still has to do something about Nia and Uma, who will buy the last two lamb 
 
 ## What's proved
 
+The market:
+
 - Every customer stands in exactly one place in one queue, or has been served exactly once.
-- A waiting child always stands right behind their parent. The market only refuses a swap or a saved place if it would separate them, or names a place or a customer that isn't available. A refused move changes nothing in the game.
+- A waiting child always stands right behind their parent. The market only refuses a swap or a saved place if it would separate them, or names a place or a customer that isn't available. Two waiting friends are only refused an invitation if the guest is a parent or a child, the host is a parent, or the guest already stands there.
+- A swap trades the tails, a stool goes where it was asked for, and a guest ends up right behind their friend. A cart serves its front place. Everyone else stays in order, stools included.
 - Each customer buys their most preferred dumpling that's left at the cart they reach, and its stock falls by just what's sold.
-- A turn adds 3 or 1 to a player's score for each of their relatives who gets a first or second choice in it, and nothing else.
-- A move is only accepted from the seat whose turn it is, with a card in that hand. That player can always discard, and it's never the turn of a player who has left the game.
-- The view that a player's board is drawn from doesn't depend on their rivals' cards, relatives or stools' guests. That it's sent to the right player, and that the other messages keep these secrets, is only tested.
 
-The proofs are about calls that return, and don't rule out a panic. A panic in a command undoes it and ends that one connection. That no customer is dealt twice is checked at run time.
+A turn:
 
-The rest is only tested: the deal, that each card makes its move and both carts then serve, turn order, the ends of days and games, who wins, that an invitation leaves the others in order, parsing, wording, rooms, disconnections and the turn's time limit.
+- A move is accepted just when it's that seat's turn, the card is in that hand and the market allows it, so that player can always discard. It costs that one card, and hands stay at three. A refused move changes nothing in the game.
+- The market changes by just the card's move, one service at cart A and then one at cart B. A stool belongs to the player who saved it. The turn's report has that move and those visits.
+- A player gains 3 or 1 for each of their relatives who gets a first or second choice in those visits, and nothing else. The report has the same points.
+- Each day, every player has four relatives in that day's crowd, who are nobody else's and don't change until the next day.
+- A day ends just when neither cart has anything that a waiting customer likes. Every discard shortens the queues or ends the day, so silent players can't keep one going for good.
+- Turns go around the table, skipping just those who have left, and each seat opens one day. The game ends after the last day, or when only one player remains. The winners are the best scorers among those who stayed.
+
+Secrets, in src/secrets.stet. None of these depends on the rivals' cards, their relatives or their stools' guests, or on the cards and days to come:
+
+- The view that a player's board is drawn from.
+- Whether a player's move is refused, and why.
+- The report of a turn, beyond the card that's played, who comes up to each cart and whose relatives they are, and at the end of a day, everyone's relatives.
+
+### Where the proofs stop
+
+They're about calls that return, and don't rule out a panic. A panic in a command undoes it and ends that one connection. That nobody is lined up twice in a deal is checked at run time.
+
+They end at the values that `Game` hands out: a view, a refusal and a turn's report. That a connection plays its own seat, and is sent those values in words and nothing else, is only tested, over whole random games on a simulated network.
+
+They say nothing of timing, or of what a player can infer from a deal. The six who start ahead of the crossing are known to be strangers, for one. Each game is dealt from a 63-bit seed by a generator that isn't cryptographic, and anyone who knows `--seed` knows every secret.
+
+The rest is only tested too: that the crossing comes after place 3, a deal's stock, tastes and layout, that a family is a parent, a child and two others, that a view shows the real market and the player's own secrets, parsing, wording, rooms, disconnections and the turn's time limit.
