@@ -70,7 +70,7 @@ Secrets, in src/secrets.stet. None of these depends on the rivals' cards, their 
 
 - The view that a player's board is drawn from.
 - Whether a player's move is refused, and why.
-- The report of a turn, beyond the card that's played, who comes up to each cart and whose relatives they are, and at the end of a day, everyone's relatives.
+- The report of a turn, beyond what the rules reveal: the move, without its stool's guest, who comes up to each cart and whose relatives they are, and at the end of a day, everyone's relatives.
 
 ### Where the proofs stop
 

@@ -92,7 +92,9 @@ pub type Game {
 
 // Nobody has been served yet, and each player has a whole family.
 spec fn is_new_day(game: Game) -> Bool {
-  game.market.served.is_empty() and every player in game.players { player.relatives.size == 4 }
+  game.market.served.is_empty() and every player in game.players {
+    player.relatives.size == 4 and player.relatives.all_distinct(name => name)
+  }
 }
 
 pub fn Game.new(seed: i128, player_count: PlayerCount) -> Game {

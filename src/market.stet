@@ -228,6 +228,7 @@ pub fn Market.save_place(edit self, guest_name: Name, side: Side, place: Int, sa
       and after[place..] == before[place - 1..]
       and after[place - 1] is :stool(stool)
       and stool.guest.name == guest_name
+      and is_waiting(old self, stool.guest)
       and stool.saver == saver
   }
 
