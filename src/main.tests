@@ -269,6 +269,15 @@ test "a player who stops reading doesn't delay the others, and loses their seat"
   })
 }
 
+test "a stranger who keeps coming and going can't get a waiting player cut off" with scenarios {
+  with_server(() => {
+    gather("tea", ["ann"])
+    _ = send("eve", "join tea eve\nstart\nleave\n".repeat(300))
+    expect not receive("ann").contains("You fell too far behind.")
+    expect send("ann", "leave\n") == "You leave tea.\n"
+  })
+}
+
 test "without a seed, no game gives away another's deal" with scenarios {
   scenarios.run(main, settings: ["--listen", "127.0.0.1:8090"], () => {
     gather("tea", ["ann", "bob"])
