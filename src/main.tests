@@ -3,7 +3,7 @@ import random { Rng }
 import tasks
 import server/scenarios { checkpoint, close, send_sigterm, wait, write_bytes }
 import ./board
-import ./command
+import ./command { Command }
 import ./deal { PlayerCount }
 import ./game { Card, Game, Seat, View }
 import ./market { Side }
@@ -275,6 +275,44 @@ test "a stranger who keeps coming and going can't get a waiting player cut off" 
     _ = send("eve", "join tea eve\nstart\nleave\n".repeat(300))
     expect not receive("ann").contains("You fell too far behind.")
     expect send("ann", "leave\n") == "You leave tea.\n"
+  })
+}
+
+// A line of the same kind as the command, from a stranger who has it in for the room "tea".
+fn line_like(kind: Command, stranger: Str) -> Text {
+  match kind {
+    :join(..) => "join tea {stranger}\n"
+    :start => "start\n"
+    :play(_) => "discard swap\ndiscard save\ndiscard invite\n"
+    :look => "look\n"
+    :leave => "leave\n"
+    :rules => "rules\n"
+    :help => "help\n"
+    :quit => "quit\n"
+  }
+}
+
+// The strangers share 600 visits, so a limit on each connection wouldn't be enough.
+test "whatever strangers send, a player is sent no more than a slow link can carry" (
+  visit: List<Command>,
+) with scenarios {
+  stranger_count = each(1, 4, 60)
+  with_server(() => {
+    gather("tea", ["ann"])
+    since = checkpoint()
+    var received = 0
+    for _ in 0..2 {
+      _ = tasks.map_index(stranger_count, i => {
+        lines = visit.first_items(4).map(kind => line_like(kind, "eve{i}")).join("")
+        _ = send("eve{i}", "join tea eve{i}\n{lines}leave\n".repeat(300 / stranger_count))
+        close("eve{i}")
+      })
+
+      reply = write_bytes("ann", "", 1s)
+      received += reply.bytes().size
+      seconds = (checkpoint().at - since.at) / 1000
+      expect received <= 40_000 + 2000 * seconds and not reply.is_closed()
+    }
   })
 }
 
