@@ -17,11 +17,13 @@ SPEC.md is a short brief, so these were decided here. The owner may want them ot
 5. Nobody is shown my cards, who my waiting relatives are, or who my stool is for.
 6. Only the player whose turn it is can move, and only with a card in their hand.
 7. A player who leaves or falls silent can't hold up the game for good.
+8. Nobody can get me cut off by having the server send me more than I can read.
 
 ## Other rules
 - A name, for a room or a player, is 1 to 12 letters or digits. Case is ignored everywhere.
 - Players take turns in the order that they joined, and each opens one day. Tied players share the win.
 - A room can't be joined during a game, and stays open for another afterward.
+- A room takes 20 joins at once, and then one a second. It refuses the rest.
 - Everyone starts with one card of each kind. Hands carry over between days, but stools don't.
 - A day's crowd is a family for each player, one that's nobody's, and six strangers who start ahead of the crossing. A family is a parent, a child and two who stand alone.
 - Cart A sells pork, lamb and chive, and cart B shrimp, taro and chive. Chive is nobody's first choice.

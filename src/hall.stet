@@ -1,5 +1,6 @@
 // The state that all connections share: the rooms, their games, and each client's outbox.
 // A change runs on a draft, so one that fails or panics leaves the hall as it was.
+import rate_limit { Bucket, BucketLimit }
 import shared_state { SharedState, Table, Tx, Visitor }
 import tasks
 import ./board
@@ -12,6 +13,10 @@ const turn_time = 3m
 const max_outbox_size = 64 << 10  // A client that falls further behind than this is disconnected.
 const output_added = tasks.Notify.new()
 
+// Joining, starting and leaving send the others a board or so, and can only be repeated by joining
+// again. So this keeps a room from sending its members more than they can read.
+const join_pace = BucketLimit { n: 1, per: 1s, burst: 4 * max_players }
+
 pub type ClientId = Int
 
 // What a client has yet to be sent. If `is_last` is set, its connection ends after that.
@@ -19,7 +24,7 @@ pub data Outbox { text: Text = "", is_last: Bool = false }
 
 type Client { outbox: Outbox = Outbox {}, room: Label? = none }
 type Member { client: ClientId, name: Label }
-type Room { members: List<Member> = [], sitting: Sitting? = none }
+type Room { members: List<Member> = [], sitting: Sitting? = none, joins: Bucket }
 
 // A game in progress. `players` has the name in each seat, including those who have left.
 type Sitting { game: Game, players: List<Text>, shown_at: MonotonicTime }
@@ -101,7 +106,8 @@ fn Sitting.board_for(self, name: Text) -> Text { board.draw(@game.view(@seat_of(
 pub fn Hall.join(edit self, edit tx: Tx, id: ClientId, room_name: Label, name: Label)
     fails Refused {
   if @is_seated(id) { fail Refused { reason: "You're already in a room." } }
-  edit room = @rooms.get_or_insert(room_name, Room {})
+  now = Clock.monotonic()
+  edit room = @rooms.get_or_insert(room_name, Room { joins: Bucket.full(join_pace, now) })
   if room.sitting is not none {
     fail Refused { reason: "That room is in the middle of a game." }
   }
@@ -109,6 +115,10 @@ pub fn Hall.join(edit self, edit tx: Tx, id: ClientId, room_name: Label, name: L
   if room.members.size == max_players { fail Refused { reason: "That room is full." } }
   if room.members.any(member => member.name == name) {
     fail Refused { reason: "Someone in that room has that name." }
+  }
+
+  if room.joins.try_take(join_pace, now) is :wait(_) {
+    fail Refused { reason: "Too many have come and gone in that room. Try again in a second." }
   }
 
   room.members.push(Member { client: id, name })

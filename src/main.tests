@@ -259,13 +259,15 @@ test "a game in which everyone is silent still ends" with scenarios {
 test "a player who stops reading doesn't delay the others, and loses their seat" with scenarios {
   with_server(() => {
     gather("tea", ["ann", "deaf"])
+    var heard = ""
     for _ in 0..100 {
+      wait(20s)
       expect send("bob", "join tea bob\nleave\n".repeat(20)).count("You leave tea.") == 20
-      _ = receive("ann")
+      heard.add(receive("ann"))
     }
 
-    wait(2m)
-    expect receive("ann") == "deaf leaves. Here: ann.\n"
+    expect heard.lines().filter(line => not line.starts_with("bob ")) == ["deaf leaves. Here: ann."]
+    expect heard.count("bob leaves.") == 2000
   })
 }
 
@@ -275,6 +277,19 @@ test "a stranger who keeps coming and going can't get a waiting player cut off" 
     _ = send("eve", "join tea eve\nstart\nleave\n".repeat(300))
     expect not receive("ann").contains("You fell too far behind.")
     expect send("ann", "leave\n") == "You leave tea.\n"
+  })
+}
+
+test "a room takes 20 joins at once, and then one a second" with scenarios {
+  with_server(() => {
+    gather("tea", ["ann"])
+    replies = tasks.map_index(4, i => send("p{i}", "join tea p{i}\nleave\n".repeat(5)))
+    expect replies.all(reply => reply.count("You leave tea.") == 5)
+    expect send("bob", "join tea bob\n")
+      == welcome + "No: Too many have come and gone in that room. Try again in a second.\n"
+    expect send("cy", "join cake cy\n") == welcome + "cy joins cake. Here: cy.\n"
+    wait(1s)
+    expect send("bob", "join tea bob\n").starts_with("bob joins tea.")
   })
 }
 
