@@ -88,6 +88,15 @@ test "a line may have 256 bytes, and no more" with scenarios {
   })
 }
 
+test "a player who is partway through an overlong line is told of their turn" with scenarios {
+  with_server(() => {
+    _ = start_game()
+    expect send("bob", "x".repeat(300)) == ""
+    _ = send("ann", "discard save\n")
+    expect receive("bob").ends_with("Your turn.\n")
+  })
+}
+
 test "only a client without a seat is dropped for silence" with scenarios {
   with_server(() => {
     gather("tea", ["ann"])
