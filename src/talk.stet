@@ -25,6 +25,9 @@ fn disconnect(id: ClientId) {
 }
 
 pub fn handle_connection(edit connection: listener.Connection) {
+  // The only wait for a client's input is one that also ends when there's news for them.
+  claim never uses network.io except [listener.Connection.read_line_or, listener.Connection.send]
+
   session = Session { id: shared_state.change(Shared, (state, _) => state.connect()) }
   tell(session.id, welcome)
   var has_sent_command = false
