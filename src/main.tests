@@ -88,6 +88,17 @@ test "a line may have 256 bytes, and no more" with scenarios {
   })
 }
 
+test "no part of an overlong line is run, however it arrives" with scenarios {
+  line = "leave".pad_start(each(257, 261, 512, 513, 517, 5000)) + each("\n", "\r\n")
+  cut = each(1, 256, 257, line.size - 1)
+  with_server(() => {
+    gather("tea", ["ann"])
+    expect send("ann", line[..cut]) == ""
+    expect send("ann", line[cut..]) == "No: That line is too long.\n"
+    expect send("ann", "leave\n") == "You leave tea.\n"
+  })
+}
+
 test "a player who is partway through an overlong line is told of their turn" with scenarios {
   with_server(() => {
     _ = start_game()

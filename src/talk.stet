@@ -56,6 +56,7 @@ pub fn handle_connection(edit connection: listener.Connection) {
 
 // Sends the client's messages until it types a line. Returns none if it has fallen too far behind.
 fn next_line(edit connection: listener.Connection, id: ClientId) -> List<u8>? {
+  var is_too_long = false
   while send_outbox(edit connection, id) {
     // A seated player may be waiting for others. TCP keepalive drops one whose machine has gone.
     is_seated = shared_state.read(Shared, state => state.is_seated(id))
@@ -66,12 +67,15 @@ fn next_line(edit connection: listener.Connection, id: ClientId) -> List<u8>? {
       hall.output_signal(id),
       () => shared_state.read(Shared, state => state.has_output(id)),
     ) catch :too_long {
-      connection.skip_line()
-      refuse(id, "That line is too long.")
+      connection.skip(max_line_size)
+      is_too_long = true
       continue
     }
 
-    if line is not none { return line }
+    if line is none { continue }
+    if not is_too_long { return line }
+    refuse(id, "That line is too long.")
+    is_too_long = false
   }
 
   none
