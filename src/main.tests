@@ -108,6 +108,14 @@ test "a player who is partway through an overlong line is told of their turn" wi
   })
 }
 
+test "an overlong first line is as much a stranger's protocol as a short one" with scenarios {
+  with_server(() => {
+    gather("tea", ["ann"])
+    expect write_bytes("mailer", "EHLO {"x".repeat(300)}\njoin tea bob\n", 1s).is_closed()
+    expect receive("ann") == ""
+  })
+}
+
 test "only a client without a seat is dropped for silence" with scenarios {
   with_server(() => {
     gather("tea", ["ann"])
