@@ -116,6 +116,17 @@ test "an overlong first line is as much a stranger's protocol as a short one" wi
   })
 }
 
+test "nothing is run after a first line that doesn't begin as a command does" (junk: List<u8>)
+    with scenarios {
+  padding = " ".repeat(each(0, 255, 256, 5000))
+  first_line = concat(["?", junk.filter(byte => byte != '\n'), padding, each("\n", "\r\n")])
+  with_server(() => {
+    gather("tea", ["ann"])
+    expect write_bytes("stranger", concat([first_line, "join tea bob\n"]), 1s).is_closed()
+    expect receive("ann") == ""
+  })
+}
+
 test "only a client without a seat is dropped for silence" with scenarios {
   with_server(() => {
     gather("tea", ["ann"])
