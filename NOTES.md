@@ -36,4 +36,4 @@ SPEC.md is a short brief, so these were decided here. The owner may want them ot
 - A player who hasn't moved in 3 minutes discards a card. The time starts again if someone leaves.
 - Leaving or losing the connection gives up the seat for good, and any chance of winning. The relatives stay in line. If only one player remains, they win at once.
 - A refusal begins with "No:", and only its player is told.
-- A line over 256 bytes is refused. A connection is closed if it sends something unknown before its first command, is silent for 10 minutes outside a room, or stops reading while its messages pile up.
+- A line over 256 bytes is refused. A connection is closed if it sends such a line or an unknown one before its first command, is silent for 10 minutes outside a room, or stops reading while its messages pile up.

@@ -20,7 +20,7 @@ pub type Command =
   | quit
 
 // A `misused` line begins as a command does, and holds advice on how to finish it.
-pub type BadLine = unknown | misused(Text)
+pub type BadLine = unknown | too_long | misused(Text)
 
 pub const help = """
   Commands:

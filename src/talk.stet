@@ -3,7 +3,7 @@ import net
 import shared_state
 import tasks
 import server/listener
-import ./command { Command }
+import ./command { BadLine, Command }
 import ./hall { ClientId, Shared }
 
 const max_line_size = 256
@@ -16,6 +16,8 @@ pub const options: listener.Options = listener.Options {
   memory_per_connection: 160 << 10,  // A full outbox, and another that's being sent.
   limits: tasks.Limits { cpu: :per_slice(10s), memory: 4 << 20 },
 }
+
+type Line = whole(List<u8>) | too_long
 
 // However the connection ends, even in a panic, its Session is dropped, and that frees its seat.
 unique type Session { id: ClientId } cleanup disconnect(id)
@@ -33,13 +35,15 @@ pub fn handle_connection(edit connection: listener.Connection) {
   var has_sent_command = false
   loop {
     line = next_line(edit connection, session.id) else return
-    if line.trim().is_empty() { continue }
-    request = command.parse(line) catch bad {
+    if line is :whole(bytes) and bytes.trim().is_empty() { continue }
+    request = parse(line) catch bad {
       match bad {
         :misused(advice) => refuse(session.id, advice)
-        :unknown if has_sent_command => refuse(session.id, "That isn't a command. Type: help")
         // This client may be speaking some other protocol.
-        :unknown => return connection.send("No: That isn't a command. Reconnect, and type: help\n")
+        _ if not has_sent_command =>
+          return connection.send("No: That isn't a command. Reconnect, and type: help\n")
+        :unknown => refuse(session.id, "That isn't a command. Type: help")
+        :too_long => refuse(session.id, "That line is too long.")
       }
 
       continue
@@ -54,8 +58,13 @@ pub fn handle_connection(edit connection: listener.Connection) {
   }
 }
 
+fn parse(line: Line) -> Command fails BadLine {
+  :whole(bytes) = line else fail BadLine.too_long
+  command.parse(bytes)
+}
+
 // Sends the client's messages until it types a line. Returns none if it has fallen too far behind.
-fn next_line(edit connection: listener.Connection, id: ClientId) -> List<u8>? {
+fn next_line(edit connection: listener.Connection, id: ClientId) -> Line? {
   var is_too_long = false
   while send_outbox(edit connection, id) {
     // A seated player may be waiting for others. TCP keepalive drops one whose machine has gone.
@@ -72,10 +81,9 @@ fn next_line(edit connection: listener.Connection, id: ClientId) -> List<u8>? {
       continue
     }
 
-    if line is none { continue }
-    if not is_too_long { return line }
-    refuse(id, "That line is too long.")
-    is_too_long = false
+    if line is some(bytes) {
+      return if is_too_long { :too_long } else { :whole(bytes) }
+    }
   }
 
   none
