@@ -66,6 +66,8 @@ A turn:
 - A day ends just when neither cart has anything that a waiting customer likes. Every discard shortens the queues or ends the day, so silent players can't keep one going for good.
 - Turns go around the table, skipping just those who have left, and each seat opens one day. The game ends after the last day, or when only one player remains. The winners are the best scorers among those who stayed.
 
+A player's view has the real stock, queues, scores, day and turn, and their own cards, relatives and guests.
+
 Secrets, in src/secrets.stet. None of these depends on the rivals' cards, their relatives or their stools' guests, or on the cards and days to come:
 
 - The view that a player's board is drawn from.
@@ -80,4 +82,4 @@ They end at the values that `Game` hands out: a view, a refusal and a turn's rep
 
 They say nothing of timing, or of what a player can infer from a deal. The six who start ahead of the crossing are known to be strangers, for one. Each game is dealt from a 63-bit seed by a generator that isn't cryptographic, and anyone who knows `--seed` knows every secret.
 
-The rest is only tested too: that the crossing comes after place 3, a deal's stock, tastes and layout, that a family is a parent, a child and two others, that a view shows the real market and the player's own secrets, parsing, wording, rooms, disconnections and the turn's time limit.
+The rest is only tested too: that the crossing comes after place 3, a deal's stock, tastes and layout, that a family is a parent, a child and two others, parsing, wording, rooms, disconnections and the turn's time limit.

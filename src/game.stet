@@ -494,7 +494,31 @@ pub fn Game.winners(self) -> List<Seat> {
   seats.filter(seat => @players[seat].score == best)
 }
 
+// The lane's real stock and queue, in which this seat's own stools show their guests.
+spec fn is_shown_truly(lane: Lane, seen: SeenLane, seat: Seat) -> Bool {
+  seen.stock == lane.stock
+    and seen.queue.size == lane.queue.size
+    and every at, place in seen.queue {
+      match place {
+        :customer(person) => lane.queue[at] == :customer(person)
+        :own_stool(guest) =>
+          lane.queue[at] is :stool(stool) and stool.saver == seat and stool.guest.name == guest
+        :stool(saver) => lane.queue[at] is :stool(stool) and stool.saver == saver and saver != seat
+      }
+    }
+}
+
 pub fn Game.view(self, seat: Seat) -> View {
+  // A view that showed nothing would keep every secret, so it also has to be true.
+  claim every side in 0..2 {
+    is_shown_truly(@market.lanes[side], result.lanes[side], seat)
+  }
+
+  claim result.seat == seat and result.day == @day and result.turn == @turn
+  claim result.hand == @players[seat].hand and result.relatives == @players[seat].relatives
+  claim result.scores.size == @players.size
+    and every at, player in @players { result.scores[at] == player.score }
+
   View {
     seat,
     day: @day,
