@@ -197,3 +197,26 @@ test "the day of a player who has left is opened by the next" {
   while game.day == 1 { _ = game.discard_any() }
   expect game.turn == 2
 }
+
+test "a rival can't tell which card will be drawn, from the first deck or the second" {
+  var draws = List.filled(48, List<Card>())
+  for seed in 0..600 {
+    var game = Game(seed, 2)
+    for edit cards in draws { cards.push(draw(edit game.deck, edit game.rng)) }
+  }
+
+  for cards in draws {
+    for card in Card.all { expect 150 <= cards.count(other => other == card) <= 250 }
+  }
+}
+
+test "no day is dealt like another, in the same game or a different one" {
+  var crowds = Set<List<Name>>()
+  for seed in 0..20 {
+    var game = Game(seed, 5)
+    for _ in 1..=5 {
+      expect crowds.add(game.market.crowd.map(person => person.name))
+      while game.discard_any().day_end is none {}
+    }
+  }
+}
