@@ -76,7 +76,7 @@ Secrets, in src/secrets.stet. None of these depends on the rivals' cards, their 
 
 ### Where the proofs stop
 
-They're about calls that return, and don't rule out a panic. A panic in a command undoes it and ends that one connection. That nobody is lined up twice in a deal is checked at run time.
+They're about calls that return. A turn is proved not to panic, apart from two checks that are left to run time: that a score doesn't overflow, and that nobody is lined up twice in a deal. A panic in the rooms, the board or the wording isn't ruled out. A panic in a command undoes it and ends that one connection.
 
 They end at the values that `Game` hands out: a view, a refusal and a turn's report. That a connection plays its own seat, and is sent those values in words and nothing else, is only tested, over whole random games on a simulated network.
 

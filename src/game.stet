@@ -199,6 +199,8 @@ spec fn places_in(market: Market) -> Int { market.lanes[0].queue.size + market.l
 
 // Makes a move, has both carts serve, and passes the turn on.
 pub fn Game.play(edit self, seat: Seat, move: Move) -> Turn fails Refusal {
+  // That leaves a score's overflow, and the deal's check that nobody is lined up twice.
+  claim never panics except [score, deal.join_shorter_queue]
   claim if fails { identical(self, old self) }
   claim if succeeds {
     old @turn == seat and (old @players)[seat].hand.has(card_for(move))
