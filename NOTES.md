@@ -8,6 +8,9 @@ SPEC.md is a short brief, so these were decided here. The owner may want them ot
 - **Who is a friend?** A customer in the same club, who is already in one of the queues.
 - **Does a card that moves a parent bring the child along?** No. It would separate them, so it's refused. Only a swap takes them to the other cart.
 - **Must a player use a card?** They may discard one, since a hand can have no legal move.
+- **May anyone join and start any room?** Yes. So a stranger who knows its name can take its seats, start its game early or use up its joins. The alternative is a password, or a host who admits players.
+- **May a player wait in a room forever?** Yes. So clients who join rooms and then do nothing can fill the server, and newcomers are told that the market is full. The alternative is to close a room that has had no game for an hour, say.
+- **Must the secrets withstand a determined cheat?** Taken to mean no. A game comes from one 63-bit seed, by a generator that isn't cryptographic, and whoever finds the seed that gives their first board knows every secret. Trying each seed would take one core some 300,000 years. For prizes, the alternative is a cryptographic shuffle.
 
 ## Rules that must always hold
 1. Every unserved customer stands in exactly one place in one queue, and nobody is served twice.

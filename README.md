@@ -22,7 +22,7 @@ On your turn, play one of your three cards and draw another. You may move anyone
 
 Then each cart serves its front place. `lamb > taro` wants lamb, which scores 3 for their relative, or failing that taro, which scores 1. A day ends when the carts have nothing that anyone in line likes. There's a day for each player, and the highest total wins.
 
-With `--seed 1`, which deals every game alike, this is Ann's first move against Bob. Her relative Fen wants lamb, but is in line for the cart that has none:
+With `--seed 1`, which starts every game alike, this is Ann's first move against Bob. Her relative Fen wants lamb, but is in line for the cart that has none:
 
     save fen a4
 
@@ -80,6 +80,6 @@ They're about calls that return. A turn is proved not to panic, apart from two c
 
 They end at the values that `Game` hands out: a view, a refusal and a turn's report. That a connection plays its own seat, and is sent those values in words and nothing else, is only tested, over whole random games on a simulated network.
 
-They say nothing of timing, or of what a player can infer from a deal. The six who start ahead of the crossing are known to be strangers, for one. Each game is dealt from a 63-bit seed by a generator that isn't cryptographic, and anyone who knows `--seed` knows every secret.
+They say nothing of timing, or of what a player can infer from a deal. The six who start ahead of the crossing are known to be strangers, for one. That the deck is shuffled, and that a customer's place, name and tastes don't give away their family, is only tested. Each game is dealt from a 63-bit seed by a generator that isn't cryptographic, and anyone who knows `--seed` knows every secret.
 
-The rest is only tested too: that the crossing comes after place 3, a deal's stock, tastes and layout, that a family is a parent, a child and two others, parsing, wording, rooms, disconnections and the turn's time limit.
+The rest is only tested too: that the crossing comes after place 3, a deal's stock, tastes and layout, that a family is a parent, a child and two others, parsing, wording, rooms, that strangers can't flood a player, disconnections and the turn's time limit.

@@ -11,7 +11,7 @@ import ./talk
 
 data Options is cli.Cli {
   listen: net.Address,  // where players connect
-  seed: Int?,           // deals every game alike, for demonstrations and tests
+  seed: Int?,           // the same moves then give the same game, for demonstrations and tests
 }
 
 // The exit code is 2 for a bad option, and 1 for any other failure.
