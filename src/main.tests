@@ -1,7 +1,7 @@
 // These tests run the real main on a simulated network and clock.
 import random { Rng }
 import tasks
-import server/scenarios { checkpoint, close, send_sigterm, wait, write_bytes }
+import server/scenarios { checkpoint, close, send_sigterm, wait, write_bytes, write_bytes_until }
 import ./board
 import ./command { Command }
 import ./deal { PlayerCount }
@@ -127,13 +127,69 @@ test "nothing is run after a first line that doesn't begin as a command does" (j
   })
 }
 
-test "only a client without a seat is dropped for silence" with scenarios {
+test "only a client without a seat is dropped for ten minutes of silence" with scenarios {
   with_server(() => {
     gather("tea", ["ann"])
     expect receive("idler") == welcome
     wait(11m)
     expect receive("idler") == "You've been silent for too long. Goodbye.\n"
     expect send("ann", "leave\n") == "You leave tea.\n"
+  })
+}
+
+const silence_goodbye = "You've been silent for too long. Goodbye.\n"
+
+// Whether the connection is still open, and has been sent nothing since it was last read.
+fn is_undisturbed(connection: Str) -> Bool {
+  reply = write_bytes(connection, "", 1s)
+  reply.bytes().is_empty() and not reply.is_closed()
+}
+
+fn is_closed_for_silence(connection: Str) -> Bool {
+  reply = write_bytes(connection, "", 1s)
+  reply.bytes().ends_with(silence_goodbye) and reply.is_closed()
+}
+
+test "an hour of silence in a room ends the connection, and frees its name" with scenarios {
+  with_server(() => {
+    gather("tea", ["ann"])
+    wait(59m)
+    expect is_undisturbed("ann")
+    wait(2m)
+    expect is_closed_for_silence("ann")
+    expect send("other", "join tea ann\n") == welcome + "ann joins tea. Here: ann.\n"
+  })
+}
+
+test "a blank line starts the hour again, but hearing others come and go doesn't" with scenarios {
+  with_server(() => {
+    gather("tea", ["ann"])
+    wait(30m)
+    gather("tea", ["bob"])
+    wait(30m)
+    expect is_closed_for_silence("ann")
+    expect receive("bob") == "ann leaves. Here: bob.\n"
+    wait(20m)
+    expect send("bob", "\n") == ""
+    wait(50m)
+    expect is_undisturbed("bob")
+  })
+}
+
+test "silent players stay for their whole game, and for an hour after it" with scenarios {
+  with_server(() => {
+    gather("tea", ["ann"])
+    wait(59m)
+    _ = send("bob", "join tea bob\nstart\n")
+    for player in ["ann", "bob"] {
+      reply = write_bytes_until(player, "", 3h, so_far => so_far.bytes().contains("Game over."))
+      expect reply.bytes().contains("Day 2 is over") and reply.bytes().contains("Game over.")
+    }
+
+    wait(59m)
+    expect is_undisturbed("ann") and is_undisturbed("bob")
+    wait(2m)
+    expect is_closed_for_silence("ann") and is_closed_for_silence("bob")
   })
 }
 
