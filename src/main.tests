@@ -193,6 +193,92 @@ test "silent players stay for their whole game, and for an hour after it" with s
   })
 }
 
+table Typing   | text: Str {
+  start        | "start\n"
+  leave        | "leave\n"
+  join         | "join tea NAME\n"
+  blank        | "\n"
+  unknown      | "hlep\n"
+  misused      | "save\n"
+  overlong     | "LONG\n"
+  part_of_line | "x"
+  part_of_long | "LONG"
+}
+
+table Pause    | time: Duration {
+  moment       | 2s
+  under_ten    | 9m
+  half_an_hour | 31m
+  under_hour   | 59m
+}
+
+// A client that works out, from just what it types and is told, when it should be cut off.
+type Idler {
+  name: Text,
+  silent_since_ms: Int,
+  place: IdlerPlace = :outside,
+  is_closed: Bool = false,
+}
+
+type IdlerPlace = outside | in_room | in_game
+
+fn Idler.type_and_pause(edit self, typing: Typing, pause: Duration) {
+  if @is_closed { return }
+  text = typing.text.replace("NAME", @name).replace("LONG", "x".repeat(300))
+  typed_ms = checkpoint().at
+  @hear(write_bytes(@name, text, 100ms))
+  if text.ends_with("\n") or @place is :outside { @silent_since_ms = typed_ms }
+  @listen(pause)
+}
+
+fn Idler.listen(edit self, time: Duration) {
+  until_ms = checkpoint().at + time.ms()
+  while not @is_closed and checkpoint().at < until_ms {
+    @hear(write_bytes(@name, "", Duration.from_ms(until_ms - checkpoint().at)))
+  }
+}
+
+fn Idler.hear(edit self, reply: scenarios.Reply) {
+  text = reply.bytes().utf8_lossy()
+  if @time_left() is some(left) { expect left > -2s }
+  for line in text.lines() {
+    if line.starts_with("{@name} joins") { @place = :in_room }
+    if line.contains("starts the game") { @place = :in_game }
+    if line.starts_with("Game over.") or line.starts_with("You leave") {
+      @place = if line.starts_with("You leave") { :outside } else { :in_room }
+      @silent_since_ms = checkpoint().at
+    }
+  }
+
+  @is_closed = reply.is_closed()
+  if @is_closed {
+    expect text.ends_with(silence_goodbye) and @time_left() is some(left) and left < 1s
+  }
+}
+
+fn Idler.time_left(self) -> Duration? {
+  silence = Duration.from_ms(checkpoint().at - @silent_since_ms)
+  match @place {
+    :outside => 10m - silence
+    :in_room => 1h - silence
+    :in_game => none
+  }
+}
+
+test "whatever clients type, each is cut off just when its silence has lasted too long" (
+  scripts: [List<(Typing, Pause)>; 3],
+) with scenarios {
+  with_server(() => {
+    _ = tasks.map_index(scripts.size, i => {
+      var idler = Idler { name: "p{i}", silent_since_ms: checkpoint().at }
+      idler.type_and_pause(:join, 1s)
+      for (typing, pause) in scripts[i].first_items(4) { idler.type_and_pause(typing, pause.time) }
+      idler.listen(24h)
+      expect idler.is_closed
+    })
+  })
+}
+
 test "a shutdown doesn't wait for a seated player" with scenarios {
   with_server(() => {
     gather("tea", ["ann"])
