@@ -9,7 +9,6 @@ SPEC.md is a short brief, so these were decided here. The owner may want them ot
 - **Does a card that moves a parent bring the child along?** No. It would separate them, so it's refused. Only a swap takes them to the other cart.
 - **Must a player use a card?** They may discard one, since a hand can have no legal move.
 - **May anyone join and start any room?** Yes. So a stranger who knows its name can take its seats, start its game early or use up its joins. The alternative is a password, or a host who admits players.
-- **May a player wait in a room forever?** Yes. So clients who join rooms and then do nothing can fill the server, and newcomers are told that the market is full. The alternative is to close a room that has had no game for an hour, say.
 - **Must the secrets withstand a determined cheat?** Taken to mean no. A game comes from one 63-bit seed, by a generator that isn't cryptographic, and whoever finds the seed that gives their first board knows every secret. Trying each seed would take one core some 300,000 years. For prizes, the alternative is a cryptographic shuffle.
 
 ## Rules that must always hold
@@ -21,6 +20,8 @@ SPEC.md is a short brief, so these were decided here. The owner may want them ot
 6. Only the player whose turn it is can move, and only with a card in their hand.
 7. A player who leaves or falls silent can't hold up the game for good.
 8. Nobody can get me cut off by having the server send me more than I can read.
+9. A connection that sends nothing can't keep its place on the server for good.
+10. I'm never cut off for silence during a game, or within an hour after it if I stay in its room.
 
 ## Other rules
 - A name, for a room or a player, is 1 to 12 letters or digits. Case is ignored everywhere.
@@ -40,3 +41,4 @@ SPEC.md is a short brief, so these were decided here. The owner may want them ot
 - Leaving or losing the connection gives up the seat for good, and any chance of winning. The relatives stay in line. If only one player remains, they win at once.
 - A refusal begins with "No:", and only its player is told.
 - A line over 256 bytes is refused. A connection is closed if it sends such a line or an unknown one before its first command, is silent for 10 minutes outside a room, or stops reading while its messages pile up.
+- A connection is also closed after an hour of silence in a room with no game going on, and the room hears that it leaves. The hour counts from its last whole line, even a blank or refused one, or from the end of the room's last game if that's later. Hearing others join or leave doesn't restart it.

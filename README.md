@@ -9,6 +9,8 @@ A card game for two to five players, served over TCP. Two queues cross in a mark
 
 Each player connects with any line-by-line client, such as `nc 127.0.0.1 9000`, and types `join ROOM NAME`. Once everyone is in the room, anyone types `start`. `help` lists the commands, and `rules` explains the game. Games are kept in memory, and end when the server stops.
 
+A silent connection is closed after 10 minutes outside a room, or after an hour in a room with no game going on. Clients who keep typing can still fill the server, and newcomers are then told "The market is full". How many fit depends on the process's limits on memory and file descriptors: 256 descriptors allow 160 clients.
+
 ## Playing
 
 On your turn, play one of your three cards and draw another. You may move anyone, but never so as to separate a parent from the child behind them.

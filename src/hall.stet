@@ -10,6 +10,8 @@ import ./game { Game, Move, Seat }
 import ./story
 
 const turn_time = 3m
+const seated_timeout = 1h  // How long a client may be silent in a room with no game going on.
+pub const silence_goodbye = "You've been silent for too long. Goodbye."
 const max_outbox_size = 64 << 10  // A client that falls further behind than this is disconnected.
 const output_added = tasks.Notify.new()
 
@@ -22,7 +24,10 @@ pub type ClientId = Int
 // What a client has yet to be sent. If `is_last` is set, its connection ends after that.
 pub data Outbox { text: Text = "", is_last: Bool = false }
 
-type Client { outbox: Outbox = Outbox {}, room: Label? = none }
+// `silent_since` is the time of its last whole line or the end of its last game, whichever is
+// later.
+type Client { outbox: Outbox = Outbox {}, room: Label? = none, silent_since: MonotonicTime }
+
 type Member { client: ClientId, name: Label }
 type Room { members: List<Member> = [], sitting: Sitting? = none, joins: Bucket }
 
@@ -51,7 +56,7 @@ pub fn new(seed: Int?) -> SharedState<Hall> { shared_state.new(Hall { seed }, Ha
 pub fn Hall.connect(edit self) -> ClientId {
   id = @next_id
   @next_id += 1
-  @clients.put(id, Client {})
+  @clients.put(id, Client { silent_since: Clock.monotonic() })
   id
 }
 
@@ -67,6 +72,10 @@ pub fn output_signal(id: ClientId) -> tasks.Notify { output_added.derive(id) }
 pub fn Hall.has_output(self, id: ClientId) -> Bool { not @clients.at(id).outbox.text.is_empty() }
 
 pub fn Hall.is_seated(self, id: ClientId) -> Bool { @clients.at(id).room is not none }
+
+pub fn Hall.restart_silence(edit self, id: ClientId) {
+  @clients.at_to_edit(id).silent_since = Clock.monotonic()
+}
 
 pub fn Hall.take_outbox(edit self, id: ClientId) -> Outbox {
   replace(edit @clients.at_to_edit(id).outbox, Outbox {})
@@ -203,6 +212,26 @@ pub fn Hall.hurry(edit self, edit tx: Tx, room_name: Str) {
   @report(edit tx, room_name, news)
 }
 
+fn Hall.is_forgotten(self, client: Client, now: MonotonicTime) -> Bool {
+  room_name = client.room else return false
+  now - client.silent_since >= seated_timeout and @rooms.at(room_name).sitting is none
+}
+
+fn Hall.forgotten_clients(self, now: MonotonicTime) -> List<ClientId> {
+  @clients.keys_where((_, client) => @is_forgotten(client, now))
+}
+
+// Ends a forgotten client's connection, unless it has spoken or gone since it was listed. Its seat
+// is freed in the same change, so that no game can start with it in the meantime.
+fn Hall.dismiss(edit self, edit tx: Tx, id: ClientId) {
+  client = @clients.get(id) else return
+  if not @is_forgotten(client, Clock.monotonic()) { return }
+
+  @vacate(edit tx, id, client.room else panic("only a seated client is forgotten"))
+  @tell(edit tx, id, silence_goodbye)
+  @clients.at_to_edit(id).outbox.is_last = true
+}
+
 // Follows every change to a game. It restarts the turn's time and tells the room the news. Then it
 // shows each player their own board, or ends a game that's over.
 fn Hall.report(edit self, edit tx: Tx, room_name: Str, news: Str) {
@@ -213,6 +242,7 @@ fn Hall.report(edit self, edit tx: Tx, room_name: Str, news: Str) {
   if sitting.game.turn is none {
     ending = story.of_ending(sitting.game.scores(), sitting.game.winners(), sitting.players)
     @rooms.at_to_edit(room_name).sitting = none
+    for member in copy @rooms.at(room_name).members { @restart_silence(member.client) }
     return @tell_room(edit tx, room_name, "{ending}\nTo play again, type: start")
   }
 
@@ -230,6 +260,14 @@ pub fn keep_time() {
         shared_state.change(Shared, (state, tx) => state.hurry(edit tx, room_name))
       }) catch why {
         Log.line("couldn't end an overdue turn: {why}")
+      }
+    }
+
+    for id in shared_state.read(Shared, state => state.forgotten_clients(now)) {
+      tasks.isolated(() => {
+        shared_state.change(Shared, (state, tx) => state.dismiss(edit tx, id))
+      }) catch why {
+        Log.line("couldn't dismiss a silent client: {why}")
       }
     }
   }

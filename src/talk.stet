@@ -35,6 +35,7 @@ pub fn handle_connection(edit connection: listener.Connection) {
   var has_sent_command = false
   loop {
     line = next_line(edit connection, session.id) else return
+    shared_state.change(Shared, (state, _) => state.restart_silence(session.id))
     if line is :whole(bytes) and bytes.trim().is_empty() { continue }
     request = parse(line) catch bad {
       match bad {
@@ -63,11 +64,11 @@ fn parse(line: Line) -> Command fails BadLine {
   command.parse(bytes)
 }
 
-// Sends the client's messages until it types a line. Returns none if it has fallen too far behind.
+// Sends the client's messages until it types a line. Returns none if the connection has to end.
 fn next_line(edit connection: listener.Connection, id: ClientId) -> Line? {
   var is_too_long = false
   while send_outbox(edit connection, id) {
-    // A seated player may be waiting for others. TCP keepalive drops one whose machine has gone.
+    // A seated player's limit depends on their room's games, so hall.keep_time applies it.
     is_seated = shared_state.read(Shared, state => state.is_seated(id))
     connection.idle_timeout = if is_seated { forever } else { unseated_timeout }
     connection.mark_idle()
@@ -120,7 +121,7 @@ pub fn send_goodbye(socket: net.Conn, reason: listener.EndReason) {
   match reason {
     :full => _ = Net.write(socket, "The market is full. Try again later.\n")
     :draining => _ = Net.write(socket, "The server is shutting down. Goodbye.\n")
-    :idle => _ = Net.write(socket, "You've been silent for too long. Goodbye.\n")
+    :idle => _ = Net.write(socket, "{hall.silence_goodbye}\n")
     :too_long | :stopped(_) | :closed | :aborted => {}
   }
 }
