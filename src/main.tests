@@ -80,6 +80,19 @@ test "a player's slips are forgiven, but a stranger's protocol isn't" with scena
   })
 }
 
+const not_a_command = "No: That isn't a command. Type: help\n"
+
+test "a newcomer's slips are forgiven too" with scenarios {
+  with_server(() => {
+    expect receive("ann") == welcome
+    for slip in ["help me", "?", "jion den ann", "hello"] {
+      expect send("ann", "{slip}\n") == not_a_command
+    }
+
+    expect send("ann", "join den ann\n") == "ann joins den. Here: ann.\n"
+  })
+}
+
 test "a line may have 256 bytes, and no more" with scenarios {
   with_server(() => {
     gather("tea", ["ann"])
