@@ -40,5 +40,6 @@ SPEC.md is a short brief, so these were decided here. The owner may want them ot
 - A player who hasn't moved in 3 minutes discards a card. The time starts again if someone leaves.
 - Leaving or losing the connection gives up the seat for good, and any chance of winning. The relatives stay in line. If only one player remains, they win at once.
 - A refusal begins with "No:", and only its player is told.
-- A line over 256 bytes is refused. A connection is closed if it sends such a line or an unknown one before its first command, is silent for 10 minutes outside a room, or stops reading while its messages pile up.
+- An unknown line, or one over 256 bytes, is refused. A connection is closed, with none of its later lines run, if it sends a line over 256 bytes before its first command, or opens with HTTP, TLS or STUN.
+- A connection is closed if it's silent for 10 minutes outside a room, or stops reading while its messages pile up.
 - A connection is also closed after an hour of silence in a room with no game going on, and the room hears that it leaves. The hour counts from its last whole line, even a blank or refused one, or from the end of the room's last game if that's later. Hearing others join or leave doesn't restart it.

@@ -40,10 +40,10 @@ pub fn handle_connection(edit connection: listener.Connection) {
     request = parse(line) catch bad {
       match bad {
         :misused(advice) => refuse(session.id, advice)
-        // This client may be speaking some other protocol.
-        _ if not has_sent_command =>
-          return connection.send("No: That isn't a command. Reconnect, and type: help\n")
         :unknown => refuse(session.id, "That isn't a command. Type: help")
+        // This may be some other protocol. The listener itself hangs up on HTTP, TLS and STUN.
+        :too_long if not has_sent_command =>
+          return connection.send("No: That isn't a command. Reconnect, and type: help\n")
         :too_long => refuse(session.id, "That line is too long.")
       }
 
