@@ -393,6 +393,37 @@ fn starred(board: Str) -> List<Text> {
     .sorted()
 }
 
+// Starts a game, and returns the lines above the carts on each player's board.
+fn first_headings(players: [Text]) -> List<Text> {
+  gather("tea", players)
+  players.map(player => {
+    text = send(player, if player == players[0] { "start\n" } else { "" })
+    drawn = text.cut_text("type: rules\n\n").1 else panic("no board")
+    Text(drawn.cut_text("\n    CART A").0)
+  })
+}
+
+test "five long names have their scores on two lines" with scenarios {
+  with_server(() => {
+    for heading in first_headings(List.filled_by(5, seat => "abcdefghijk{seat}")) {
+      expect heading == """
+        Day 1 of 5. Scores: abcdefghijk0 0, abcdefghijk1 0, abcdefghijk2 0,
+          abcdefghijk3 0, abcdefghijk4 0
+        """
+    }
+  })
+}
+
+test "scores stay on one line at 80 columns, but not at 81" with scenarios {
+  (last, gap) = each(("abcdefghij", " "), ("abcdefghijk", "\n  "))
+  with_server(() => {
+    for heading in first_headings(["abcdefghijk0", "abcdefghijk1", "abcdefghijk2", last]) {
+      expect heading
+        == "Day 1 of 4. Scores: abcdefghijk0 0, abcdefghijk1 0, abcdefghijk2 0,{gap}{last} 0"
+    }
+  })
+}
+
 test "a refused move changes nothing, and only its player hears of it" with scenarios {
   with_server(() => {
     _ = start_game()
