@@ -37,6 +37,11 @@ expect of_service(Service { side: :b, stool_of: 1, visits: [] }, [], players)
 expect of_ending([4, 9], [1], players) == "Game over. Scores: ann 4, bob 9. bob wins!"
 expect of_ending([4, 4], [0, 1], players).ends_with("ann and bob share the win!")
 
+test "the final scores stay on one line, however long the names are" {
+  names = List.filled_by(5, seat => "abcdefghijk{seat}")
+  expect of_ending([0, 1, 2, 3, 4], [4], names).lines().size == 1
+}
+
 test "a refusal names the parent first, whichever of the two was found" {
   person = each(
     Customer { ..mei, kin: :parent_of(:kit) },
