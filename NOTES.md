@@ -22,6 +22,7 @@ SPEC.md is a short brief, so these were decided here. The owner may want them ot
 8. Nobody can get me cut off by having the server send me more than I can read.
 9. A connection that sends nothing can't keep its place on the server for good.
 10. I'm never cut off for silence during a game, or within an hour after it if I stay in its room.
+11. No line of a board is wider than 80 columns.
 
 ## Other rules
 - A name, for a room or a player, is 1 to 12 letters or digits. Case is ignored everywhere.
@@ -39,6 +40,7 @@ SPEC.md is a short brief, so these were decided here. The owner may want them ot
 - An invitation that would leave everyone where they are is refused.
 - A player who hasn't moved in 3 minutes discards a card. The time starts again if someone leaves.
 - Leaving or losing the connection gives up the seat for good, and any chance of winning. The relatives stay in line. If only one player remains, they win at once.
+- A board's line of scores that would pass 80 columns is broken after the last comma that fits, and goes on in the next line, indented by two spaces. Messages outside the board aren't broken.
 - A refusal begins with "No:", and only its player is told.
 - An unknown line, or one over 256 bytes, is refused. A connection is closed, with none of its later lines run, if it sends a line over 256 bytes before its first command, or opens with HTTP, TLS or STUN.
 - A connection is closed if it's silent for 10 minutes outside a room, or stops reading while its messages pile up.

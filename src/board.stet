@@ -5,6 +5,7 @@ import ./game { SeenLane, SeenPlace, View }
 import ./market { Side }
 import ./queue { head_size }
 
+const board_width = 80
 const column_width = 38
 
 pub fn proper(name: Name) -> Text { name.name[..1].upper_ascii() + name.name[1..] }
@@ -18,8 +19,9 @@ pub fn scoreboard(scores: [Int], players: [Text]) -> Text {
 
 pub fn draw(view: View, players: [Text]) -> Text {
   [a, b] = view.lanes
+  heading = "Day {view.day} of {players.size}. Scores: {scoreboard(view.scores, players)}"
   var lines: List<Text> = [
-    "Day {view.day} of {players.size}. Scores: {scoreboard(view.scores, players)}",
+    wrap_at_commas(heading),
     row("", " CART A", " CART B"),
     row("", stock_list(a, :a), stock_list(b, :b)),
   ]
@@ -41,6 +43,13 @@ pub fn draw(view: View, players: [Text]) -> Text {
   }
 
   lines.join("\n")
+}
+
+fn wrap_at_commas(line: Str) -> Text {
+  if line.size <= board_width { return line }
+  comma = line[..board_width].find_last(',') else panic("any one name and score fit in a line")
+  rest = line[comma + 1..].trim_start()
+  "{line[..comma]},\n{wrap_at_commas("  {rest}")}"
 }
 
 fn row(number: Str, left: Str, right: Str) -> Text {
