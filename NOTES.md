@@ -43,5 +43,5 @@ SPEC.md is a short brief, so these were decided here. The owner may want them ot
 - A board's line of scores that would pass 80 columns is broken after the last comma that fits, and goes on in the next line, indented by two spaces. Messages outside the board aren't broken.
 - A refusal begins with "No:", and only its player is told.
 - An unknown line, or one over 256 bytes, is refused. A connection is closed, with none of its later lines run, if it sends a line over 256 bytes before its first command, or opens with HTTP, TLS or STUN.
-- A connection is closed if it's silent for 10 minutes outside a room, or stops reading while its messages pile up.
-- A connection is also closed after an hour of silence in a room with no game going on, and the room hears that it leaves. The hour counts from its last whole line, even a blank or refused one, or from the end of the room's last game if that's later. Hearing others join or leave doesn't restart it.
+- A client who has stopped reading is closed, and loses their seat, within two minutes of when the server can send them no more.
+- A connection is closed after 10 minutes of silence outside a room, or an hour in a room with no game going on, which hears that it leaves. The hour counts from its last whole line, even a blank or refused one, or from the end of the room's last game if that's later. Hearing others join or leave doesn't restart it.

@@ -535,6 +535,33 @@ test "a player who stops reading doesn't delay the others, and loses their seat"
   })
 }
 
+const link_capacity = 64 << 10  // The simulated network holds this much that a client hasn't read.
+
+test "a player who can be sent no more loses their seat within two minutes" with scenarios {
+  with_server(() => {
+    gather("tea", ["ann", "bob"])
+
+    // Bob is sent all that Ann is, so she can tell when his link is full.
+    var unread = 0
+    while unread <= link_capacity {
+      wait(1s)
+      _ = send("eve", "join tea eve\nleave\n")
+      heard = receive("ann")
+      expect heard.ends_with("eve leaves. Here: ann, bob.\n")
+      unread += heard.size
+    }
+
+    full_ms = checkpoint().at
+    for _ in 0..3 {
+      expect send("ann", "look\n") == "No: There's no game yet. Type: start\n"
+      wait(10s)
+    }
+
+    expect write_bytes("ann", "", 2m).bytes().utf8_lossy() == "bob leaves. Here: ann.\n"
+    expect Duration.from_ms(checkpoint().at - full_ms) <= 2m
+  })
+}
+
 test "a stranger who keeps coming and going can't get a waiting player cut off" with scenarios {
   with_server(() => {
     gather("tea", ["ann"])
