@@ -24,8 +24,7 @@ pub type ClientId = Int
 // What a client has yet to be sent. If `is_last` is set, its connection ends after that.
 pub data Outbox { text: Text = "", is_last: Bool = false }
 
-// `silent_since` is the time of its last whole line or the end of its last game, whichever is
-// later.
+// `silent_since` starts again at each whole line from the client, and whenever its game ends.
 type Client { outbox: Outbox = Outbox {}, room: Label? = none, silent_since: MonotonicTime }
 
 type Member { client: ClientId, name: Label }
