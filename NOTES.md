@@ -1,15 +1,7 @@
 # Notes
 
 ## Open questions
-SPEC.md is a short brief, so these were decided here. The owner may want them otherwise.
-
-- **What does "nobody is sure which leads where" hide?** Taken to mean that the tails may be swapped at any moment. Which cart a queue leads to right now is shown.
-- **What is a saved place?** A stool that's put behind the crossing for a customer whom only its player knows. That customer stays in their own place until the stool reaches a cart, so nobody ever holds two places.
-- **Who is a friend?** A customer in the same club, who is already in one of the queues.
-- **Does a card that moves a parent bring the child along?** No. It would separate them, so it's refused. Only a swap takes them to the other cart.
-- **Must a player use a card?** They may discard one, since a hand can have no legal move.
-- **May anyone join and start any room?** Yes. So a stranger who knows its name can take its seats, start its game early or use up its joins. The alternative is a password, or a host who admits players.
-- **Must the secrets withstand a determined cheat?** Taken to mean no. A game comes from one 63-bit seed, by a generator that isn't cryptographic, and whoever finds the seed that gives their first board knows every secret. Trying each seed would take one core some 300,000 years. For prizes, the alternative is a cryptographic shuffle.
+- **May other people's games keep a silent connection open?** Rules 9 and 10 meet here, and 10 wins: every game's end restarts the hour, even for a player who typed nothing in it. So a silent client stays for as long as someone else starts a game in its room every hour, and goes an hour after the last one. The alternative is to count only the games in which it sent a line.
 
 ## Rules that must always hold
 1. Every unserved customer stands in exactly one place in one queue, and nobody is served twice.
@@ -26,12 +18,18 @@ SPEC.md is a short brief, so these were decided here. The owner may want them ot
 
 ## Other rules
 - A name, for a room or a player, is 1 to 12 letters or digits. Case is ignored everywhere.
+- This is a game among friends, with no passwords and no prizes. Anyone who knows a room's name may join it and start its game. The secrets needn't withstand a determined cheat, so a game comes from one 63-bit seed, by a generator that isn't cryptographic.
 - Players take turns in the order that they joined, and each opens one day. Tied players share the win.
 - A room can't be joined during a game, and stays open for another afterward.
 - A room takes 20 joins at once, and then one a second. It refuses the rest.
 - Everyone starts with one card of each kind. Hands carry over between days, but stools don't.
 - A day's crowd is a family for each player, one that's nobody's, and six strangers who start ahead of the crossing. A family is a parent, a child and two who stand alone.
 - Cart A sells pork, lamb and chive, and cart B shrimp, taro and chive. Chive is nobody's first choice.
+- Which cart a queue leads to right now is shown. What nobody is sure of is when the tails will be swapped.
+- A saved place is a stool behind the crossing, for a customer whom only its player knows. That customer stays in their own place until the stool reaches a cart.
+- A friend is a customer in the same club, who is already in one of the queues.
+- A card that moves a parent doesn't bring the child along, so it's refused. Only a swap takes them to the other cart.
+- A player may discard a card instead of using one, since a hand can have no legal move.
 - A tail that's swapped onto a queue of fewer than three walks up to its end, and in such a queue a stool goes at the back.
 - Cart A serves before cart B. A parent and child are served in one turn, the parent first. A customer who finds nothing they like leaves hungry.
 - A customer may have several stools. One whose guest has been served already wastes its cart's turn.

@@ -84,4 +84,4 @@ They end at the values that `Game` hands out: a view, a refusal and a turn's rep
 
 They say nothing of timing, or of what a player can infer from a deal. The six who start ahead of the crossing are known to be strangers, for one. That the deck is shuffled, and that a customer's place, name and tastes don't give away their family, is only tested. Each game is dealt from a 63-bit seed by a generator that isn't cryptographic, and anyone who knows `--seed` knows every secret.
 
-The rest is only tested too: that the crossing comes after place 3, a deal's stock, tastes and layout, that a family is a parent, a child and two others, parsing, wording, rooms, that strangers can't flood a player, disconnections and the turn's time limit.
+The rest is only tested too: that the crossing comes after place 3, a deal's stock, tastes and layout, that a family is a parent, a child and two others, parsing, wording, that a board fits in 80 columns, rooms, that strangers can't flood a player, hanging up on other protocols, disconnections, and the time limits on a turn, on silence and on a client who stops reading.
