@@ -678,6 +678,8 @@ fn Mirror.try_move(edit self, seat: Seat, line: Str) {
 }
 
 fn Mirror.time_out(edit self, seat: Seat) {
+  // These waits can add up to an hour, so the onlooker sends a blank line to keep their place.
+  expect send("onlooker", "\n") == ""
   wait(181s - @time_on_turn())
   turn = @game.play(seat, :discard(@game.view(seat).hand[0]))
   @expect_report("{@players[seat]} is out of time.\n{story.of_turn(turn, @players)}", seat, "")
