@@ -46,10 +46,14 @@ pub fn draw(view: View, players: [Text]) -> Text {
 }
 
 fn wrap_at_commas(line: Str) -> Text {
-  if line.size <= board_width { return line }
-  comma = line[..board_width].find_last(',') else panic("any one name and score fit in a line")
-  rest = line[comma + 1..].trim_start()
-  "{line[..comma]},\n{wrap_at_commas("  {rest}")}"
+  var wrapped = "", rest = Text(line)
+  while rest.size > board_width {
+    comma = rest[..board_width].find_last(',') else panic("any one name and score fit in a line")
+    wrapped.add("{rest[..comma]},\n")
+    rest = "  {rest[comma + 1..].trim_start()}"
+  }
+
+  wrapped + rest
 }
 
 fn row(number: Str, left: Str, right: Str) -> Text {
