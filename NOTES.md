@@ -1,7 +1,7 @@
 # Notes
 
 ## Open questions
-- **May other people's games keep a silent connection open?** Rules 9 and 10 meet here, and 10 wins: every game's end restarts the hour, even for a player who typed nothing in it. So a silent client stays for as long as someone else starts a game in its room every hour, and goes an hour after the last one. The alternative is to count only the games in which it sent a line.
+None.
 
 ## Rules that must always hold
 1. Every unserved customer stands in exactly one place in one queue, and nobody is served twice.
@@ -12,16 +12,25 @@
 6. Only the player whose turn it is can move, and only with a card in their hand.
 7. A player who leaves or falls silent can't hold up the game for good.
 8. Nobody can get me cut off by having the server send me more than I can read.
-9. A connection that sends nothing can't keep its place on the server for good.
+9. A connection that sends nothing can't keep its place on the server for good, unless other people keep starting games in its room.
 10. I'm never cut off for silence during a game, or within an hour after it if I stay in its room.
 11. No line of a board is wider than 80 columns.
+12. A bot never cheats: its move depends only on what its own board shows, and its secrets are kept as mine are.
+13. A bot always makes a legal move, and never holds up a game.
+14. No room or game outlasts the last person in it.
 
 ## Other rules
 - A name, for a room or a player, is 1 to 12 letters or digits. Case is ignored everywhere.
 - This is a game among friends, with no passwords and no prizes. Anyone who knows a room's name may join it and start its game. The secrets needn't withstand a determined cheat, so a game comes from one 63-bit seed, by a generator that isn't cryptographic.
-- Players take turns in the order that they joined, and each opens one day. Tied players share the win.
+- Players, bots included, take turns in the order that they joined, and each opens one day. Tied players share the win.
 - A room can't be joined during a game, and stays open for another afterward.
-- A room takes 20 joins at once, and then one a second. It refuses the rest.
+- A room takes 20 joins at once, and then one a second. It refuses the rest. Seating a bot counts as a join.
+- Between games, any person in a room may seat a bot or dismiss one. Seating one is refused just as a join would be, in the same words. Any word that isn't a bot's name there, even one that couldn't be a name, gets the same refusal from `dismiss`.
+- Every "Here:" list marks its bots. They stay for the next game, never start one, and are never closed for silence.
+- Between games, a person who joins a full room takes the place of its newest bot, and goes last in the order. Only those already there hear that it gives up its seat. A join that's refused removes no bot.
+- A bot is dealt what a person in its seat would be, its turns are reported in the same words, and it can win. It moves 1 to 3 seconds after its turn begins, and that time starts again if someone leaves.
+- For each legal move, a bot works out the rest of the day as if everyone only discarded afterward, and nobody came for any rival's stool. It chooses the most points for its own relatives, then the fewest for all other customers, and then a discard: of a swap if it has one, else a save, else an invite. The same board always gives the same move.
+- With 100 rooms that each have four bots playing, people's commands are answered within a second.
 - Everyone starts with one card of each kind. Hands carry over between days, but stools don't.
 - A day's crowd is a family for each player, one that's nobody's, and six strangers who start ahead of the crossing. A family is a parent, a child and two who stand alone.
 - Cart A sells pork, lamb and chive, and cart B shrimp, taro and chive. Chive is nobody's first choice.
@@ -37,9 +46,9 @@
 - The room is told which card is played or discarded. It sees who a stool was for when they come over to it.
 - An invitation that would leave everyone where they are is refused.
 - A player who hasn't moved in 3 minutes discards a card. The time starts again if someone leaves.
-- Leaving or losing the connection gives up the seat for good, and any chance of winning. The relatives stay in line. If only one player remains, they win at once.
+- Leaving or losing the connection gives up the seat for good, and any chance of winning. The relatives stay in line. If only one player remains, and is a person, they win at once. If only bots remain, any game ends and the room closes, bots and all.
 - A board's line of scores that would pass 80 columns is broken after the last comma that fits, and goes on in the next line, indented by two spaces. Messages outside the board aren't broken.
 - A refusal begins with "No:", and only its player is told.
 - An unknown line, or one over 256 bytes, is refused. A connection is closed, with none of its later lines run, if it sends a line over 256 bytes before its first command, or opens with HTTP, TLS or STUN.
 - A client who has stopped reading is closed, and loses their seat, within two minutes of when the server can send them no more.
-- A connection is closed after 10 minutes of silence outside a room, or an hour in a room with no game going on, which hears that it leaves. The hour counts from its last whole line, even a blank or refused one, or from the end of the room's last game if that's later. Hearing others join or leave doesn't restart it.
+- A connection is closed after 10 minutes of silence outside a room, or an hour in a room with no game going on, which hears that it leaves. The hour counts from its last whole line, even a blank or refused one, or from the end of the room's last game if that's later, even a game in which it typed nothing. Hearing others come and go, bots included, doesn't restart it.
