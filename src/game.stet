@@ -315,7 +315,7 @@ pub fn Game.play(edit self, seat: Seat, move: Move) -> Turn fails Refusal {
   Turn { seat, action, services, credits, day_end }
 }
 
-fn act(edit market: Market, seat: Seat, move: Move) -> Action fails Objection {
+pub fn act(edit market: Market, seat: Seat, move: Move) -> Action fails Objection {
   match move {
     :swap => {
       market.swap_tails()
@@ -351,7 +351,7 @@ fn serve(edit market: Market, side: Side) -> Service {
   Service { side, stool_of, visits: market.serve(side) }
 }
 
-fn points_for(visit: Visit) -> Int {
+pub fn points_for(visit: Visit) -> Int {
   bought = visit.bought else return 0
   if bought == visit.customer.first_choice { first_choice_points } else { second_choice_points }
 }

@@ -69,6 +69,30 @@ pub fn Market.line_up_pair(edit self, side: Side, parent: Customer, child: Custo
   @lanes[Int(side)].queue.push(:customer(child))
 }
 
+// A market whose crowd is just those who stand in these lanes.
+pub fn Market.of_lanes(lanes: [Lane; 2]) -> Market {
+  var market = Market.new(lanes[0].stock, lanes[1].stock)
+  for side in Side.all { market.line_up_places(side, lanes[Int(side)].queue) }
+  market
+}
+
+fn Market.line_up_places(edit self, side: Side, places: [Place]) {
+  var at = 0
+  while at < places.size {
+    match places[at] {
+      :stool(stool) => @lanes[Int(side)].queue.push(:stool(stool))
+      :customer(person) if person.kin is :alone => @line_up(side, person)
+      :customer(parent) => {
+        at += 1
+        :customer(child) = places[at] else panic("a child stands behind their parent")
+        @line_up_pair(side, parent, child)
+      }
+    }
+
+    at += 1
+  }
+}
+
 // Every move ends here, so that one which would separate a parent and child changes nothing.
 fn Market.rearrange(edit self, take queues: [List<Place>; 2]) fails Objection {
   proved require every person: Customer {
