@@ -11,6 +11,7 @@ pub type Label = Text
 
 pub type Command =
   | join(room: Label, player: Label)
+  | bot(Label)
   | start
   | play(Move)
   | look
@@ -25,6 +26,7 @@ pub type BadLine = unknown | too_long | misused(Text)
 pub const help = """
   Commands:
     join ROOM NAME       sit down in a room, which opens if it's new
+    bot NAME             seat a computer player in the room
     start                begin a game, once 2 to 5 players are in the room
     swap                 swap the queues' tails at the crossing
     save NAME PLACE      save a place for a customer, as in: save mei b4
@@ -63,6 +65,8 @@ pub fn parse(line: [u8]) -> Command fails BadLine {
   match text.words().list() {
     ["join", room, player] => :join(parse_label(room), parse_label(player))
     ["join", ..] => fail BadLine.misused("Type: join ROOM NAME")
+    ["bot", name] => :bot(parse_label(name))
+    ["bot", ..] => fail BadLine.misused("Type: bot NAME")
     ["start"] => :start
     ["swap"] => :play(:swap)
     ["save", guest, place] => :play(parse_save(parse_name(guest), place))

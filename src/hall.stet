@@ -16,7 +16,8 @@ const max_outbox_size = 64 << 10  // A client that falls further behind than thi
 const output_added = tasks.Notify.new()
 
 // Joining, starting and leaving send the others a board or so, and can only be repeated by joining
-// again. So this keeps a room from sending its members more than they can read.
+// again. Seating a bot counts as a join. So this keeps a room from sending its members more than
+// they can read.
 const join_pace = BucketLimit { n: 1, per: 1s, burst: 4 * max_players }
 
 pub type ClientId = Int
@@ -27,7 +28,7 @@ pub data Outbox { text: Text = "", is_last: Bool = false }
 // `silent_since` starts again at each whole line from the client, and whenever its game ends.
 type Client { outbox: Outbox = Outbox {}, room: Label? = none, silent_since: MonotonicTime }
 
-type Member { client: ClientId, name: Label }
+type Member { client: ClientId?, name: Label }  // A bot has no client.
 type Room { members: List<Member> = [], sitting: Sitting? = none, joins: Bucket }
 
 // A game in progress. `players` has the name in each seat, including those who have left.
@@ -90,16 +91,21 @@ pub fn Hall.tell(edit self, edit tx: Tx, id: ClientId, message: Str) {
 }
 
 fn Hall.tell_room(edit self, edit tx: Tx, room_name: Str, message: Str) {
-  for id in @rooms.at(room_name).members.map(member => member.client) {
-    @tell(edit tx, id, message)
-  }
+  for id in @rooms.at(room_name).clients() { @tell(edit tx, id, message) }
 }
 
 fn Hall.room_of(self, id: ClientId) -> Label fails Refused {
   @clients.at(id).room else fail Refused { reason: "You aren't in a room. Type: join ROOM NAME" }
 }
 
-fn Room.roll_call(self) -> Text { "Here: {@members.map(member => member.name).join(", ")}." }
+fn Member.is_bot(self) -> Bool { @client is none }
+
+fn Room.clients(self) -> List<ClientId> { @members.filter_map(member => member.client) }
+
+fn Room.roll_call(self) -> Text {
+  names = @members.map(member => "{member.name}{if member.is_bot() { " (bot)" } else { "" }}")
+  "Here: {names.join(", ")}."
+}
 
 fn Room.name_of(self, id: ClientId) -> Text {
   (@members.first_where(member => member.client == id) else panic("not in their room")).name
@@ -111,33 +117,48 @@ fn Sitting.seat_of(self, name: Text) -> Seat {
 
 fn Sitting.board_for(self, name: Text) -> Text { board.draw(@game.view(@seat_of(name)), @players) }
 
+fn Room.refuse_during_game(self) fails Refused {
+  if @sitting is not none {
+    fail Refused { reason: "That room is in the middle of a game." }
+  }
+}
+
+// Gives a person or a bot the last seat.
+fn Room.admit(edit self, newcomer: Member) fails Refused {
+  @refuse_during_game()
+  if @members.size == max_players { fail Refused { reason: "That room is full." } }
+  if @members.any(member => member.name == newcomer.name) {
+    fail Refused { reason: "Someone in that room has that name." }
+  }
+
+  if @joins.try_take(join_pace, Clock.monotonic()) is :wait(_) {
+    fail Refused { reason: "Too many have come and gone in that room. Try again in a second." }
+  }
+
+  @members.push(newcomer)
+}
+
+fn Hall.announce_arrival(edit self, edit tx: Tx, room_name: Str, arrival: Str) {
+  room = @rooms.at(room_name)
+  prompt = if room.members.size >= min_players { " When all are here, type: start" } else { "" }
+  @tell_room(edit tx, room_name, "{arrival} {room.roll_call()}{prompt}")
+}
+
 pub fn Hall.join(edit self, edit tx: Tx, id: ClientId, room_name: Label, name: Label)
     fails Refused {
   if @is_seated(id) { fail Refused { reason: "You're already in a room." } }
   now = Clock.monotonic()
   edit room = @rooms.get_or_insert(room_name, Room { joins: Bucket.full(join_pace, now) })
-  if room.sitting is not none {
-    fail Refused { reason: "That room is in the middle of a game." }
-  }
-
-  if room.members.size == max_players { fail Refused { reason: "That room is full." } }
-  if room.members.any(member => member.name == name) {
-    fail Refused { reason: "Someone in that room has that name." }
-  }
-
-  if room.joins.try_take(join_pace, now) is :wait(_) {
-    fail Refused { reason: "Too many have come and gone in that room. Try again in a second." }
-  }
-
-  room.members.push(Member { client: id, name })
-  news = "{name} joins {room_name}. {room.roll_call()}"
-  can_start = room.members.size >= min_players
+  room.admit(Member { client: id, name })
   @clients.at_to_edit(id).room = room_name
-  @tell_room(
-    edit tx,
-    room_name,
-    if can_start { "{news} When all are here, type: start" } else { news },
-  )
+  @announce_arrival(edit tx, room_name, "{name} joins {room_name}.")
+}
+
+pub fn Hall.seat_bot(edit self, edit tx: Tx, id: ClientId, name: Label) fails Refused {
+  room_name = @room_of(id)
+  edit room = @rooms.at_to_edit(room_name)
+  room.admit(Member { client: none, name })
+  @announce_arrival(edit tx, room_name, "{room.name_of(id)} seats {name}, a bot.")
 }
 
 pub fn Hall.leave(edit self, edit tx: Tx, id: ClientId) fails Refused {
@@ -151,7 +172,7 @@ fn Hall.vacate(edit self, edit tx: Tx, id: ClientId, room_name: Str) {
   edit room = @rooms.at_to_edit(room_name)
   at = room.members.find_where(member => member.client == id) else panic("not in their room")
   leaver = room.members.remove(at)
-  if room.members.is_empty() { return @rooms.remove(room_name) }
+  if room.members.all(member => member.is_bot()) { return @rooms.remove(room_name) }
   news = "{leaver.name} leaves. {room.roll_call()}"
   edit sitting = room.sitting else return @tell_room(edit tx, room_name, news)
   sitting.game.leave(sitting.seat_of(leaver.name))
@@ -163,8 +184,9 @@ pub fn Hall.start(edit self, edit tx: Tx, id: ClientId) fails Refused {
   seed = @seed else Random.below(Int.max_value())
   edit room = @rooms.at_to_edit(room_name)
   if room.sitting is not none { fail Refused { reason: "The game has already started." } }
-  player_count = PlayerCount.of(room.members.size)
-    else fail Refused { reason: "A game needs at least {min_players} players." }
+  player_count = PlayerCount.of(room.members.size) else fail Refused {
+    reason: "A game needs at least {min_players} players. To add a bot, type: bot NAME",
+  }
 
   players = room.members.map(member => Text(member.name))
   room.sitting = Sitting { game: Game(seed, player_count), players, shown_at: Clock.monotonic() }
@@ -241,12 +263,12 @@ fn Hall.report(edit self, edit tx: Tx, room_name: Str, news: Str) {
   if sitting.game.turn is none {
     ending = story.of_ending(sitting.game.scores(), sitting.game.winners(), sitting.players)
     @rooms.at_to_edit(room_name).sitting = none
-    for member in copy @rooms.at(room_name).members { @restart_silence(member.client) }
+    for id in @rooms.at(room_name).clients() { @restart_silence(id) }
     return @tell_room(edit tx, room_name, "{ending}\nTo play again, type: start")
   }
 
   for member in copy @rooms.at(room_name).members {
-    @tell(edit tx, member.client, sitting.board_for(member.name))
+    if member.client is some(id) { @tell(edit tx, id, sitting.board_for(member.name)) }
   }
 }
 

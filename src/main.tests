@@ -351,10 +351,12 @@ fn start_game() -> Text {
   send("ann", "look\n")
 }
 
+const too_few = "No: A game needs at least 2 players. To add a bot, type: bot NAME\n"
+
 test "a game needs two players, and then its room is closed" with scenarios {
   with_server(() => {
     gather("cake", ["cy"])
-    expect send("cy", "start\n") == "No: A game needs at least 2 players.\n"
+    expect send("cy", "start\n") == too_few
     expect send("cy", "swap\nlook\n") == "No: There's no game yet. Type: start\n".repeat(2)
     _ = start_game()
     expect send("bob", "start\n") == "No: The game has already started.\n"
@@ -588,6 +590,7 @@ test "a room takes 20 joins at once, and then one a second" with scenarios {
 fn line_like(kind: Command, stranger: Str) -> Text {
   match kind {
     :join(..) => "join tea {stranger}\n"
+    :bot(_) => "bot b{stranger}\n"
     :start => "start\n"
     :play(_) => "discard swap\ndiscard save\ndiscard invite\n"
     :look => "look\n"
@@ -753,5 +756,67 @@ test "each player is sent their own view and refusals, the room's news, and noth
     // In a second game, they sit in other seats if someone has left.
     if stayers.size >= 2 { _ = play_mirrored(seed, stayers, edit rng) }
     expect receive("onlooker") == ""
+  })
+}
+
+const name_taken = "No: Someone in that room has that name.\n"
+const mid_game = "No: That room is in the middle of a game.\n"
+const no_room = "No: You aren't in a room. Type: join ROOM NAME\n"
+
+// Seats Ann in the room "tea", and then these bots.
+fn ann_with_bots(bots: [Text]) {
+  gather("tea", ["ann"])
+  for name in bots {
+    expect send("ann", "bot {name}\n").starts_with("ann seats {name}, a bot.")
+  }
+}
+
+test "a bot is seated as a person would be, and marked in every list" with scenarios {
+  with_server(() => {
+    expect send("bob", "bot kit\n") == welcome + no_room
+    gather("tea", ["ann"])
+    expect send("ann", "start\n") == too_few
+    expect send("ann", "bot Kit\n")
+      == "ann seats kit, a bot. Here: ann, kit (bot). When all are here, type: start\n"
+    expect send("ann", "bot kit\nbot ann\n") == name_taken.repeat(2)
+    expect send("ann", "bot\nbot max zed\n") == "No: Type: bot NAME\n".repeat(2)
+    expect send("ann", "help\n").contains("\n  bot NAME ")
+
+    expect send("bob", "join tea bob\nbot max\n") == """
+      bob joins tea. Here: ann, kit (bot), bob. When all are here, type: start
+      bob seats max, a bot. Here: ann, kit (bot), bob, max (bot). When all are here, type: start
+
+      """
+    _ = send("ann", "leave\n")
+    expect receive("bob") == "ann leaves. Here: kit (bot), bob, max (bot).\n"
+    _ = send("bob", "start\n")
+    expect send("bob", "bot zed\n") == mid_game
+  })
+}
+
+test "a room closes with its last person, however they go, and so does any game" with scenarios {
+  opening = each("", "start\n", "start\ndiscard swap\n")
+  parting: Text? = each("leave\n", "quit\n", none)
+  with_server(() => {
+    ann_with_bots(["kit", "max"])
+    _ = send("ann", opening)
+    if parting is some(line) { _ = send("ann", line) } else { close("ann") }
+    wait(100ms)
+    expect send("new", "join tea kit\n") == welcome + "kit joins tea. Here: kit.\n"
+    wait(10m)
+    expect is_undisturbed("new")
+  })
+}
+
+test "bots are never closed for silence, but go when the last person is" with scenarios {
+  with_server(() => {
+    ann_with_bots(["kit"])
+    wait(50m)
+    gather("tea", ["bob"])
+    wait(59m)
+    expect receive("bob") == "ann leaves. Here: kit (bot), bob.\n"
+    wait(2m)
+    expect is_closed_for_silence("bob")
+    expect send("new", "join tea kit\n") == welcome + "kit joins tea. Here: kit.\n"
   })
 }

@@ -100,6 +100,7 @@ fn send_outbox(edit connection: listener.Connection, id: ClientId) -> Bool {
 fn run(id: ClientId, request: Command) {
   shared_state.change(Shared, (state, tx) => match request {
     :join(room, player) => state.join(edit tx, id, room, player)
+    :bot(name) => state.seat_bot(edit tx, id, name)
     :start => state.start(edit tx, id)
     :play(move) => state.play(edit tx, id, move)
     :look => state.look(edit tx, id)
