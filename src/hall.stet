@@ -4,12 +4,19 @@ import rate_limit { Bucket, BucketLimit }
 import shared_state { SharedState, Table, Tx, Visitor }
 import tasks
 import ./board
+import ./bot
 import ./command { Label }
 import ./deal { PlayerCount, max_players, min_players }
 import ./game { Game, Move, Seat }
 import ./story
 
 const turn_time = 3m
+
+// A bot has to move 1 to 3 seconds into its turn. These leave a margin at both ends, and most of it
+// for a busy server.
+const bot_pause = 1250ms
+const bot_check_interval = 500ms
+
 const seated_timeout = 1h  // How long a client may be silent in a room with no game going on.
 pub const silence_goodbye = "You've been silent for too long. Goodbye."
 const max_outbox_size = 64 << 10  // A client that falls further behind than this is disconnected.
@@ -233,6 +240,30 @@ pub fn Hall.hurry(edit self, edit tx: Tx, room_name: Str) {
   @report(edit tx, room_name, news)
 }
 
+fn Room.is_bot_due(self, now: MonotonicTime) -> Bool {
+  sitting = @sitting else return false
+  now - sitting.shown_at >= bot_pause
+    and @members.any(
+      member => member.is_bot() and sitting.game.turn == sitting.seat_of(member.name)
+    )
+}
+
+fn Hall.rooms_with_bot_due(self, now: MonotonicTime) -> List<Text> {
+  @rooms.keys_where((_, room) => room.is_bot_due(now))
+}
+
+// Takes a bot's turn. Someone may have left since its room was listed.
+fn Hall.play_bot(edit self, edit tx: Tx, room_name: Str) {
+  edit room = @rooms.get_to_edit(room_name) else return
+  if not room.is_bot_due(Clock.monotonic()) { return }
+
+  edit sitting = room.sitting else panic("a bot is only due in a game")
+  seat = sitting.game.turn else panic("a sitting ends with its game")
+  move = bot.choose(sitting.game.view(seat))
+  turn = sitting.game.play(seat, move) catch _ { panic("a bot's move is always legal") }
+  @report(edit tx, room_name, story.of_turn(turn, sitting.players))
+}
+
 fn Hall.is_forgotten(self, client: Client, now: MonotonicTime) -> Bool {
   room_name = client.room else return false
   now - client.silent_since >= seated_timeout and @rooms.at(room_name).sitting is none
@@ -273,7 +304,25 @@ fn Hall.report(edit self, edit tx: Tx, room_name: Str, news: Str) {
 }
 
 // Runs in the background for as long as the server does.
-pub fn keep_time() {
+pub fn keep_time() { _ = tasks.all(play_bots, enforce_time_limits) }
+
+fn play_bots() {
+  while tasks.sleep(bot_check_interval) is :woke {
+    now = Clock.monotonic()
+    for room_name in shared_state.read(Shared, state => state.rooms_with_bot_due(now)) {
+      tasks.isolated(() => {
+        shared_state.change(Shared, (state, tx) => state.play_bot(edit tx, room_name))
+      }) catch why {
+        Log.line("couldn't take a bot's turn: {why}")
+      }
+
+      // Choosing a move takes milliseconds, so people are answered between one room and the next.
+      if not tasks.yield_now() { return }
+    }
+  }
+}
+
+fn enforce_time_limits() {
   while tasks.sleep(1s) is :woke {
     now = Clock.monotonic()
     for room_name in shared_state.read(Shared, state => state.overdue_rooms(now)) {

@@ -820,3 +820,128 @@ test "bots are never closed for silence, but go when the last person is" with sc
     expect send("new", "join tea kit\n") == welcome + "kit joins tea. Here: kit.\n"
   })
 }
+
+// Expects to hear nothing for a second after `since_ms`, and then a turn before three have passed.
+// Returns that turn's report, and what follows it.
+fn await_bot(connection: Str, since_ms: Int) -> Text {
+  text = write_bytes(connection, "", 4s).bytes().utf8_lossy()
+  heard_ms = checkpoint().at - 100  // A read ends 100 ms after its reply.
+  expect 1000 <= heard_ms - since_ms <= 3000
+  text
+}
+
+// Ann makes a move, and this returns what she's told of Kit's answer.
+fn kit_answers(move: Str) -> Text {
+  moved_ms = checkpoint().at
+  expect send("ann", "{move}\n").ends_with("Waiting for kit.\n")
+  await_bot("ann", moved_ms)
+}
+
+fn start_against_kit() {
+  ann_with_bots(["kit"])
+  _ = send("ann", "start\n")
+}
+
+test "a bot moves 1 to 3 seconds into its turn, and is reported as a person is" with scenarios {
+  delay = 50ms * each(0..20)
+  with_server(() => {
+    start_against_kit()
+    wait(delay)
+    expect kit_answers("invite xia cora") == """
+
+      kit has Bea cut in behind Ravi.
+        Cart A: Nia buys lamb.
+        Cart B: Omar buys taro. That's kit's relative: +3.
+        Cart B: Mei settles for shrimp. That's kit's relative: +1.
+
+      {send("ann", "look\n")}
+      """
+  })
+}
+
+test "a bot discards if none of its cards does better" with scenarios {
+  with_server(() => {
+    start_against_kit()
+    expect kit_answers("invite jun cora").starts_with("\nkit has Bea cut in behind Ravi.\n")
+    expect kit_answers("discard save").starts_with("""
+
+      kit discards a swap.
+        Cart A: Cora settles for chive. That's kit's relative: +1.
+        Cart B: Chen leaves hungry.
+        Cart B: Eli settles for chive.
+
+      Day 1
+      """)
+  })
+}
+
+test "a bot makes the same move whoever my stool is for" with scenarios {
+  guest = each("fen", "bea")
+  with_server(() => {
+    start_against_kit()
+    expect kit_answers("save {guest} a4").starts_with("\nkit has Jun cut in behind Cora.\n")
+  })
+}
+
+test "a game with bots goes on until its last person has gone" with scenarios {
+  with_server(() => {
+    ann_with_bots(["kit", "max"])
+    gather("tea", ["bob"])
+    _ = send("ann", "start\n")
+    expect send("ann", "bot zed\n") == mid_game
+    _ = receive("bob")
+
+    left_ms = checkpoint().at
+    _ = send("ann", "leave\n")
+    expect receive("bob").starts_with("\nann leaves. Here: kit (bot), max (bot), bob.\n")
+    expect await_bot("bob", left_ms).starts_with("\nkit ")
+    by_max = await_bot("bob", checkpoint().at - 100)
+    expect by_max.starts_with("\nmax ") and by_max.ends_with("Your turn.\n")
+
+    close("bob")
+    wait(100ms)
+    expect send("new", "join tea kit\n") == welcome + "kit joins tea. Here: kit.\n"
+  })
+}
+
+test "a bot's time starts again if someone leaves" with scenarios {
+  delay = 100ms * each(0..8)
+  with_server(() => {
+    ann_with_bots(["kit"])
+    gather("tea", ["bob"])
+    _ = send("ann", "start\ndiscard swap\n")
+    wait(delay)
+    left_ms = checkpoint().at
+    _ = send("bob", "leave\n")
+    expect receive("ann").ends_with("Waiting for kit.\n")
+    expect await_bot("ann", left_ms).starts_with("\nkit ")
+  })
+}
+
+// Reads until the end of a game.
+fn sit_out_game(connection: Str, opening: Str) -> Text {
+  write_bytes_until(connection, opening, 3h, so_far => so_far.bytes().contains("Game over."))
+    .bytes()
+    .utf8_lossy()
+}
+
+test "a bot beats a silent player, who still has an hour after the game" with scenarios {
+  with_server(() => {
+    ann_with_bots(["kit"])
+    heard = sit_out_game("ann", "start\n")
+    expect heard.contains("Day 2 is over") and heard.contains("kit wins!")
+    expect not heard.contains("kit is out of time")
+    wait(59m)
+    expect is_undisturbed("ann")
+    wait(2m)
+    expect is_closed_for_silence("ann")
+    expect send("new", "join tea kit\n") == welcome + "kit joins tea. Here: kit.\n"
+  })
+}
+
+test "bots stay for the next game" with scenarios {
+  with_server(() => {
+    ann_with_bots(["kit"])
+    expect sit_out_game("ann", "start\n") == sit_out_game("ann", "start\n")
+  })
+}
