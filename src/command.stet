@@ -12,6 +12,7 @@ pub type Label = Text
 pub type Command =
   | join(room: Label, player: Label)
   | bot(Label)
+  | dismiss(Text)
   | start
   | play(Move)
   | look
@@ -27,6 +28,7 @@ pub const help = """
   Commands:
     join ROOM NAME       sit down in a room, which opens if it's new
     bot NAME             seat a computer player in the room
+    dismiss NAME         send a computer player away
     start                begin a game, once 2 to 5 players are in the room
     swap                 swap the queues' tails at the crossing
     save NAME PLACE      save a place for a customer, as in: save mei b4
@@ -67,6 +69,8 @@ pub fn parse(line: [u8]) -> Command fails BadLine {
     ["join", ..] => fail BadLine.misused("Type: join ROOM NAME")
     ["bot", name] => :bot(parse_label(name))
     ["bot", ..] => fail BadLine.misused("Type: bot NAME")
+    ["dismiss", name] => :dismiss(name)
+    ["dismiss", ..] => fail BadLine.misused("Type: dismiss NAME")
     ["start"] => :start
     ["swap"] => :play(:swap)
     ["save", guest, place] => :play(parse_save(parse_name(guest), place))

@@ -168,6 +168,17 @@ pub fn Hall.seat_bot(edit self, edit tx: Tx, id: ClientId, name: Label) fails Re
   @announce_arrival(edit tx, room_name, "{room.name_of(id)} seats {name}, a bot.")
 }
 
+pub fn Hall.dismiss_bot(edit self, edit tx: Tx, id: ClientId, name: Str) fails Refused {
+  room_name = @room_of(id)
+  edit room = @rooms.at_to_edit(room_name)
+  room.refuse_during_game()
+  at = room.members.find_where(member => member.is_bot() and member.name == name)
+    else fail Refused { reason: "There's no bot of that name here." }
+
+  _ = room.members.remove(at)
+  @tell_room(edit tx, room_name, "{room.name_of(id)} dismisses {name}. {room.roll_call()}")
+}
+
 pub fn Hall.leave(edit self, edit tx: Tx, id: ClientId) fails Refused {
   room_name = @room_of(id)
   @vacate(edit tx, id, room_name)
@@ -275,7 +286,7 @@ fn Hall.forgotten_clients(self, now: MonotonicTime) -> List<ClientId> {
 
 // Ends a forgotten client's connection, unless it has spoken or gone since it was listed. Its seat
 // is freed in the same change, so that no game can start with it in the meantime.
-fn Hall.dismiss(edit self, edit tx: Tx, id: ClientId) {
+fn Hall.hang_up(edit self, edit tx: Tx, id: ClientId) {
   client = @clients.get(id) else return
   if not @is_forgotten(client, Clock.monotonic()) { return }
 
@@ -335,9 +346,9 @@ fn enforce_time_limits() {
 
     for id in shared_state.read(Shared, state => state.forgotten_clients(now)) {
       tasks.isolated(() => {
-        shared_state.change(Shared, (state, tx) => state.dismiss(edit tx, id))
+        shared_state.change(Shared, (state, tx) => state.hang_up(edit tx, id))
       }) catch why {
-        Log.line("couldn't dismiss a silent client: {why}")
+        Log.line("couldn't hang up on a silent client: {why}")
       }
     }
   }

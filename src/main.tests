@@ -591,6 +591,7 @@ fn line_like(kind: Command, stranger: Str) -> Text {
   match kind {
     :join(..) => "join tea {stranger}\n"
     :bot(_) => "bot b{stranger}\n"
+    :dismiss(_) => "dismiss b{stranger}\n"
     :start => "start\n"
     :play(_) => "discard swap\ndiscard save\ndiscard invite\n"
     :look => "look\n"
@@ -888,7 +889,7 @@ test "a game with bots goes on until its last person has gone" with scenarios {
     ann_with_bots(["kit", "max"])
     gather("tea", ["bob"])
     _ = send("ann", "start\n")
-    expect send("ann", "bot zed\n") == mid_game
+    expect send("ann", "bot zed\ndismiss kit\n") == mid_game.repeat(2)
     _ = receive("bob")
 
     left_ms = checkpoint().at
@@ -943,5 +944,35 @@ test "bots stay for the next game" with scenarios {
   with_server(() => {
     ann_with_bots(["kit"])
     expect sit_out_game("ann", "start\n") == sit_out_game("ann", "start\n")
+  })
+}
+
+const no_such_bot = "No: There's no bot of that name here.\n"
+const too_many_joins = "No: Too many have come and gone in that room. Try again in a second.\n"
+
+test "anyone in its room may dismiss a bot, but not a person" with scenarios {
+  with_server(() => {
+    ann_with_bots(["kit"])
+    expect send("bob", "dismiss kit\n") == welcome + no_room
+    expect send("ann", "dismiss ann\ndismiss max\ndismiss k!t\n") == no_such_bot.repeat(3)
+    expect send("ann", "dismiss\ndismiss kit now\n") == "No: Type: dismiss NAME\n".repeat(2)
+    expect send("ann", "help\n").contains("\n  dismiss NAME ")
+    expect send("ann", "dismiss kit\n") == "ann dismisses kit. Here: ann.\n"
+
+    _ = send("ann", "bot kit\n")
+    gather("tea", ["bob"])
+    expect send("bob", "dismiss KIT\n") == "bob dismisses kit. Here: ann, bob.\n"
+    expect receive("ann").ends_with("\nbob dismisses kit. Here: ann, bob.\n")
+  })
+}
+
+test "seating a bot counts toward a room's limit on joins" with scenarios {
+  with_server(() => {
+    seated = "ann seats kit, a bot. Here: ann, kit (bot). When all are here, type: start\n"
+    expect send("ann", "join tea ann\n" + "bot kit\ndismiss kit\n".repeat(25))
+      == welcome
+        + "ann joins tea. Here: ann.\n"
+        + "{seated}ann dismisses kit. Here: ann.\n".repeat(19)
+        + (too_many_joins + no_such_bot).repeat(6)
   })
 }

@@ -101,6 +101,7 @@ fn run(id: ClientId, request: Command) {
   shared_state.change(Shared, (state, tx) => match request {
     :join(room, player) => state.join(edit tx, id, room, player)
     :bot(name) => state.seat_bot(edit tx, id, name)
+    :dismiss(name) => state.dismiss_bot(edit tx, id, name)
     :start => state.start(edit tx, id)
     :play(move) => state.play(edit tx, id, move)
     :look => state.look(edit tx, id)
