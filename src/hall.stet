@@ -130,19 +130,30 @@ fn Room.refuse_during_game(self) fails Refused {
   }
 }
 
-// Gives a person or a bot the last seat.
-fn Room.admit(edit self, newcomer: Member) fails Refused {
-  @refuse_during_game()
-  if @members.size == max_players { fail Refused { reason: "That room is full." } }
-  if @members.any(member => member.name == newcomer.name) {
+// Gives a person or a bot the last seat. In a full room, the newest bot makes way for a person.
+fn Hall.admit(edit self, edit tx: Tx, room_name: Str, newcomer: Member) fails Refused {
+  edit room = @rooms.at_to_edit(room_name)
+  room.refuse_during_game()
+  is_full = room.members.size == max_players
+  newest_bot = room.members.find_last_where(member => member.is_bot())
+  if is_full and (newcomer.is_bot() or newest_bot is none) {
+    fail Refused { reason: "That room is full." }
+  }
+
+  if room.members.any(member => member.name == newcomer.name) {
     fail Refused { reason: "Someone in that room has that name." }
   }
 
-  if @joins.try_take(join_pace, Clock.monotonic()) is :wait(_) {
+  if room.joins.try_take(join_pace, Clock.monotonic()) is :wait(_) {
     fail Refused { reason: "Too many have come and gone in that room. Try again in a second." }
   }
 
-  @members.push(newcomer)
+  if is_full and newest_bot is some(at) {
+    displaced = room.members.remove(at)
+    @tell_room(edit tx, room_name, "{displaced.name} gives up its seat.")
+  }
+
+  @rooms.at_to_edit(room_name).members.push(newcomer)
 }
 
 fn Hall.announce_arrival(edit self, edit tx: Tx, room_name: Str, arrival: Str) {
@@ -154,18 +165,19 @@ fn Hall.announce_arrival(edit self, edit tx: Tx, room_name: Str, arrival: Str) {
 pub fn Hall.join(edit self, edit tx: Tx, id: ClientId, room_name: Label, name: Label)
     fails Refused {
   if @is_seated(id) { fail Refused { reason: "You're already in a room." } }
-  now = Clock.monotonic()
-  edit room = @rooms.get_or_insert(room_name, Room { joins: Bucket.full(join_pace, now) })
-  room.admit(Member { client: id, name })
+  if not @rooms.has(room_name) {
+    @rooms.put(room_name, Room { joins: Bucket.full(join_pace, Clock.monotonic()) })
+  }
+
+  @admit(edit tx, room_name, Member { client: id, name })
   @clients.at_to_edit(id).room = room_name
   @announce_arrival(edit tx, room_name, "{name} joins {room_name}.")
 }
 
 pub fn Hall.seat_bot(edit self, edit tx: Tx, id: ClientId, name: Label) fails Refused {
   room_name = @room_of(id)
-  edit room = @rooms.at_to_edit(room_name)
-  room.admit(Member { client: none, name })
-  @announce_arrival(edit tx, room_name, "{room.name_of(id)} seats {name}, a bot.")
+  @admit(edit tx, room_name, Member { client: none, name })
+  @announce_arrival(edit tx, room_name, "{@rooms.at(room_name).name_of(id)} seats {name}, a bot.")
 }
 
 pub fn Hall.dismiss_bot(edit self, edit tx: Tx, id: ClientId, name: Str) fails Refused {

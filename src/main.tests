@@ -976,3 +976,42 @@ test "seating a bot counts toward a room's limit on joins" with scenarios {
         + (too_many_joins + no_such_bot).repeat(6)
   })
 }
+
+const room_full = "No: That room is full.\n"
+
+test "a person who joins a full room takes the place of its newest bot" with scenarios {
+  with_server(() => {
+    ann_with_bots(["b1", "b2", "b3", "b4"])
+    expect send("ann", "bot b5\n") == room_full
+    expect send("bob", "join tea b4\n") == welcome + name_taken
+    expect receive("ann") == ""
+
+    joined = "bob joins tea. Here: ann, b1 (bot), b2 (bot), b3 (bot), bob. "
+      + "When all are here, type: start\n"
+    expect send("bob", "join tea bob\n") == joined
+    expect receive("ann") == "b4 gives up its seat.\n" + joined
+    expect send("cy", "join tea cy\n").contains("Here: ann, b1 (bot), b2 (bot), bob, cy.")
+  })
+}
+
+test "no bot gives up its seat during a game, or for a join that's over the limit" with scenarios {
+  (lines, refusal) =
+    each(("start\n", mid_game), ("dismiss b4\nbot b4\n".repeat(15), too_many_joins))
+  with_server(() => {
+    _ = send("ann", "join tea ann\nbot b1\nbot b2\nbot b3\nbot b4\n{lines}")
+    expect send("bob", "join tea bob\n") == welcome + refusal
+    expect is_undisturbed("ann")
+    expect send("ann", "bot b5\n") == if refusal == mid_game { mid_game } else { room_full }
+  })
+}
+
+test "of five who join a room of bots at once, four get a seat" with scenarios {
+  with_server(() => {
+    ann_with_bots(["b1", "b2", "b3", "b4"])
+    replies = simulate(only: [], () => tasks.map_index(5, i => send("p{i}", "join tea p{i}\n")))
+    expect replies.count(reply => reply.contains("joins tea")) == 4
+    expect replies.count(reply => reply == welcome + room_full) == 1
+    expect receive("ann").lines().filter_map(line => line.strip_suffix(" gives up its seat."))
+      == ["b4", "b3", "b2", "b1"]
+  })
+}
