@@ -3,6 +3,7 @@ import random { Rng }
 import tasks
 import server/scenarios { checkpoint, close, send_sigterm, wait, write_bytes, write_bytes_until }
 import ./board
+import ./bot
 import ./command { Command }
 import ./deal { PlayerCount }
 import ./game { Card, Game, Seat, View }
@@ -699,8 +700,8 @@ fn Mirror.leave(edit self, seat: Seat, hangs_up: Bool) {
 
   @game.leave(seat)
   @present.retain(other => other != seat)
-  roll_call = @present.map(other => @players[other]).join(", ")
-  @expect_report("{@players[seat]} leaves. Here: {roll_call}.", seat, "")
+  here = roll_call(@present.map(other => @players[other]))
+  @expect_report("{@players[seat]} leaves. {here}", seat, "")
 }
 
 fn random_move(view: View, edit rng: Rng) -> Text {
@@ -1013,5 +1014,129 @@ test "of five who join a room of bots at once, four get a seat" with scenarios {
     expect replies.count(reply => reply == welcome + room_full) == 1
     expect receive("ann").lines().filter_map(line => line.strip_suffix(" gives up its seat."))
       == ["b4", "b3", "b2", "b1"]
+  })
+}
+
+// In these mirrored games, a bot's name begins with "b", and a person's with "p".
+fn is_bot(name: Str) -> Bool { name.starts_with("b") }
+
+fn roll_call(names: [Text]) -> Text {
+  "Here: {names.map(name => "{name}{if is_bot(name) { " (bot)" } else { "" }}").join(", ")}."
+}
+
+fn Mirror.people(self) -> List<Seat> { @present.filter(seat => not is_bot(@players[seat])) }
+
+// Like `expect_report`, but done before a bot's time has passed. `typist` sends `line` to cause
+// the news, and if that's none, it has to be a bot's turn.
+fn Mirror.expect_promptly(edit self, news: Str, typist: Seat?, line: Str) {
+  ending = story.of_ending(@game.scores(), @game.winners(), @players)
+  arrivals_ms = tasks.map(@people(), seat => {
+    reply = write_bytes(@players[seat], if seat == typist { line } else { "" }, 4s)
+    rest = if @game.turn is none {
+      "{ending}\nTo play again, type: start\n"
+    } else {
+      @board_for(seat)
+    }
+
+    expect reply.bytes().utf8_lossy() == "\n{news}\n\n{rest}"
+    checkpoint().at
+  })
+
+  if typist is none {
+    expect arrivals_ms.all(ms => 1000 <= ms - @reported_ms <= 3000)
+  }
+
+  @reported_ms = checkpoint().at
+}
+
+test "in any seats, bots play from their own views, and people are told no more than usual" (
+  seed: Int,
+  player_count: PlayerCount,
+) with scenarios {
+  scenarios.run(main, settings: ["--listen", "127.0.0.1:8090", "--seed={seed}"], () => {
+    var rng = random.stream(seed, 1), players: List<Text> = ["p0"]
+    gather("tea", players)
+    for seat in 1..player_count {
+      name = "{if rng.below(3) == 0 { "p" } else { "b" }}{seat}"
+      if is_bot(name) { _ = send("p0", "bot {name}\n") } else { gather("tea", [name]) }
+      players.push(name)
+    }
+
+    present = List.filled_by(player_count, seat => Seat(seat))
+    var mirror = Mirror { game: Game(seed, player_count), players, present }
+    for seat in mirror.people() { _ = receive(players[seat]) }
+    mirror.expect_promptly("p0 starts the game. To learn it, type: rules", 0, "start\n")
+
+    while mirror.game.turn is some(seat) {
+      if rng.below(30) == 0 {
+        leaver = mirror.people()[rng.below(mirror.people().size)]
+        mirror.game.leave(leaver)
+        mirror.present.retain(other => other != leaver)
+        expect send(players[leaver], "leave\n") == "You leave tea.\n"
+        if mirror.people().is_empty() { break }
+        here = roll_call(mirror.present.map(other => players[other]))
+        mirror.expect_promptly("{players[leaver]} leaves. {here}", leaver, "")
+      } else if is_bot(players[seat]) {
+        turn = mirror.game.play(seat, bot.choose(mirror.game.view(seat)))
+        mirror.expect_promptly(story.of_turn(turn, players), none, "")
+      } else {
+        line = random_move(mirror.game.view(seat), edit rng)
+        :play(move) = command.parse(line) else panic("not a move: {line}")
+        turn = mirror.game.play(seat, move) catch _ { continue }
+        mirror.expect_promptly(story.of_turn(turn, players), seat, "{line}\n")
+      }
+    }
+
+    for seat in mirror.people() { _ = send(players[seat], "leave\n") }
+    expect send("new", "join tea b1\n") == welcome + "b1 joins tea. Here: b1.\n"
+  })
+}
+
+type SeatingStep = join | leave | bot | dismiss
+
+// Takes a person's step in a plain list of a room's members. Returns the roll call that the room
+// should hear, or none if the step should be refused.
+fn take_step(edit seats: List<Text>, person: Text, step: SeatingStep, bot_name: Text) -> Text? {
+  if seats.has(person) == (step is :join) { return none }
+  match step {
+    :join => {
+      if seats.size == 5 {
+        _ = seats.remove(try seats.find_last_where(name => is_bot(name)))
+      }
+
+      seats.push(person)
+    }
+    :leave => seats.retain(name => name != person)
+    :bot if seats.size == 5 or seats.has(bot_name) => return none
+    :bot => seats.push(bot_name)
+    :dismiss => _ = seats.remove(try seats.find(bot_name))
+  }
+
+  if seats.all(name => is_bot(name)) { seats.clear() }
+  roll_call(seats)
+}
+
+test "whoever comes and goes, a room holds just whom it should, and never only bots" (seed: Int)
+    with scenarios {
+  with_server(() => {
+    var rng = random.new(seed), seats = List<Text>()
+    for _ in 0..40 {
+      wait(1s)
+      person = "p{rng.below(3)}"
+      bot_name = "b{rng.below(5)}"
+      step = [SeatingStep.join, :join, :leave, :bot, :bot, :bot, :dismiss][rng.below(7)]
+      reply = send(person, match step {
+        :join => "join tea {person}\n"
+        :leave => "leave\n"
+        :bot | :dismiss => "{step.name} {bot_name}\n"
+      })
+
+      here = take_step(edit seats, person, step, bot_name)
+      expect reply.contains("No: ") == (here is none)
+      for name in seats.filter(name => not is_bot(name)) {
+        heard = if name == person { reply } else { receive(name) }
+        expect if here is some(list) { heard.contains(list) } else { name == person or heard == "" }
+      }
+    }
   })
 }
