@@ -81,10 +81,13 @@ fn Market.line_up_places(edit self, side: Side, places: [Place]) {
   while at < places.size {
     match places[at] {
       :stool(stool) => @lanes[Int(side)].queue.push(:stool(stool))
+      // allow(slow-guard): it checks that the name is new, in a crowd of 30 at most
       :customer(person) if person.kin is :alone => @line_up(side, person)
       :customer(parent) => {
         at += 1
         :customer(child) = places[at] else panic("a child stands behind their parent")
+
+        // allow(slow-guard): as above
         @line_up_pair(side, parent, child)
       }
     }
