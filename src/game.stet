@@ -270,6 +270,9 @@ pub fn Game.play(edit self, seat: Seat, move: Move) -> Turn fails Refusal {
     places_in(@market) < places_in(old @market)
   }
 
+  // Nor can the bots at their table undo that, however many places they save.
+  claim if succeeds and result.day_end is none { places_in(@market) <= places_in(old @market) }
+
   claim @players.size == old @players.size
   claim if succeeds {
     every at, player in old @players {
