@@ -1,6 +1,6 @@
 // How a computer player chooses its move. All that it's given is its own View, so it can't cheat.
 import ./customer { Customer, Name }
-import ./game { Card, Move, SeenLane, View }
+import ./game { Card, Game, Move, Seat, SeenLane, View }
 import ./market { Lane, Market, Side }
 import ./queue { Place, Stool }
 
@@ -15,10 +15,15 @@ fn Forecast.beats(self, other: Forecast) -> Bool {
 }
 
 // A tie goes to the discard, or else to the move that's tried first.
-pub fn choose(view: View) -> Move {
+pub fn choose(view: View) -> Move uses nothing {
+  require not view.hand.is_empty()
+  claim imagine(view) returns _ and game.passes_rehearsal(imagine(view), view, result)
+
   market = imagine(view)
   var choice = Move.discard(spare_card(view.hand)), best = forecast(market, view.relatives)
   for move in moves_to_try(view) {
+    invariant game.passes_rehearsal(market, view, choice)
+
     var trial = copy market
     _ = game.act(edit trial, view.seat, move) catch _ { continue }
     outcome = forecast(trial, view.relatives)
@@ -29,6 +34,23 @@ pub fn choose(view: View) -> Move {
   }
 
   choice
+}
+
+// In any game, the move that a bot chooses on its turn is accepted.
+pub proof fn is_never_refused(real: Game, seat: Seat) {
+  require real.turn == seat
+  claim if real.view(seat) returns view
+      and choose(view) returns move
+      and game.refusal_of(real, seat, move) returns refusal {
+    refusal is none
+  }
+
+  if real.view(seat) returns view and choose(view) returns move {
+    prove imagine(view) returns _
+    prove game.is_mock_up(imagine(view), view)
+    prove game.passes_rehearsal(imagine(view), view, move)
+    game.rehearsed_move_is_accepted(real, seat, imagine(view), move)
+  }
 }
 
 fn spare_card(hand: [Card]) -> Card {
@@ -46,6 +68,8 @@ fn customers_in(view: View) -> List<Customer> {
 // Every way to use a card in the hand, legal or not. A board doesn't show the order of the cards or
 // of the relatives, so the order of these mustn't depend on either.
 fn moves_to_try(view: View) -> List<Move> {
+  claim every move in result { game.has_card_for(view, move) }
+
   customers = customers_in(view)
   var moves = List<Move>()
   if view.hand.has(:swap) { moves.push(:swap) }
@@ -67,6 +91,8 @@ fn moves_to_try(view: View) -> List<Move> {
 
 // The market as the view shows it, in which nobody will come for a rival's stool.
 fn imagine(view: View) -> Market {
+  claim game.is_mock_up(result, view)
+
   Market.of_lanes([imagine_lane(view.lanes[0], view), imagine_lane(view.lanes[1], view)])
 }
 

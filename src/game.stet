@@ -1,5 +1,5 @@
 // A whole game: hands, turns, scores and days. Its secrets are private to this module.
-part secrets, secrets_lemmas
+part rehearsal, secrets, secrets_lemmas
 
 import random { Rng }
 import ./customer { Customer, Dumpling, Name }

@@ -71,14 +71,25 @@ pub fn Market.line_up_pair(edit self, side: Side, parent: Customer, child: Custo
 
 // A market whose crowd is just those who stand in these lanes.
 pub fn Market.of_lanes(lanes: [Lane; 2]) -> Market {
+  claim result.lanes == lanes
+
   var market = Market.new(lanes[0].stock, lanes[1].stock)
   for side in Side.all { market.line_up_places(side, lanes[Int(side)].queue) }
   market
 }
 
 fn Market.line_up_places(edit self, side: Side, places: [Place]) {
+  spec before = old @lanes[Int(side)]
+  claim @lanes[Int(side)].queue == before.queue + places
+  claim @lanes[Int(side)].stock == before.stock
+    and @lanes[1 - Int(side)] == old @lanes[1 - Int(side)]
+
   var at = 0
   while at < places.size {
+    invariant 0 <= at <= places.size and @lanes[Int(side)].queue == before.queue + places[..at]
+    invariant @lanes[Int(side)].stock == before.stock
+      and @lanes[1 - Int(side)] == old @lanes[1 - Int(side)]
+
     match places[at] {
       :stool(stool) => @lanes[Int(side)].queue.push(:stool(stool))
       // allow(slow-guard): it checks that the name is new, in a crowd of 30 at most

@@ -49,7 +49,7 @@ pub proof fn view_keeps_secrets(one: Game, other: Game, seat: Seat) {
   claim one.view(seat) == other.view(seat)
 }
 
-fn refusal_of(game: Game, seat: Seat, move: Move) -> Refusal? {
+pub fn refusal_of(game: Game, seat: Seat, move: Move) -> Refusal? {
   var trial = copy game
   _ = trial.play(seat, move) catch refusal { return refusal }
   none
