@@ -53,6 +53,14 @@ pub proof fn is_never_refused(real: Game, seat: Seat) {
   }
 }
 
+// Its move doesn't depend on its rivals' secrets, or on the cards and days to come.
+pub proof fn never_cheats(one: Game, other: Game, seat: Seat) {
+  require game.games_look_alike(one, other, seat)
+  claim choose(one.view(seat)) == choose(other.view(seat))
+
+  game.view_keeps_secrets(one, other, seat)
+}
+
 fn spare_card(hand: [Card]) -> Card {
   if hand.has(:swap) { :swap } else if hand.has(:save) { :save } else { :invite }
 }

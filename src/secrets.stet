@@ -21,7 +21,7 @@ spec fn markets_look_alike(one: Market, other: Market, seat: Seat) -> Bool {
 
 // The games may differ in the rivals' hands, relatives and guests, and in the cards and days to
 // come.
-spec fn games_look_alike(one: Game, other: Game, seat: Seat) -> Bool {
+pub spec fn games_look_alike(one: Game, other: Game, seat: Seat) -> Bool {
   one.day == other.day
     and one.turn == other.turn
     and seat < one.players.size
