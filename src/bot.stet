@@ -46,9 +46,6 @@ pub proof fn is_never_refused(real: Game, seat: Seat) {
   }
 
   if real.view(seat) returns view and choose(view) returns move {
-    prove imagine(view) returns _
-    prove game.is_mock_up(imagine(view), view)
-    prove game.passes_rehearsal(imagine(view), view, move)
     game.rehearsed_move_is_accepted(real, seat, imagine(view), move)
   }
 }

@@ -87,8 +87,6 @@ fn Market.line_up_places(edit self, side: Side, places: [Place]) {
   var at = 0
   while at < places.size {
     invariant 0 <= at <= places.size and @lanes[Int(side)].queue == before.queue + places[..at]
-    invariant @lanes[Int(side)].stock == before.stock
-      and @lanes[1 - Int(side)] == old @lanes[1 - Int(side)]
 
     match places[at] {
       :stool(stool) => @lanes[Int(side)].queue.push(:stool(stool))

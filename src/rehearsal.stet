@@ -54,8 +54,6 @@ proof fn same_are_waiting(one: Market, other: Market, name: Name) {
   claim if waiting_named(one, name) is some(person) { waiting_named(other, name) == person }
 
   if waiting_named(one, name) is some(person) {
-    queue.finding_ignores_stools(one.lanes[0].queue, other.lanes[0].queue, person)
-    queue.finding_ignores_stools(one.lanes[1].queue, other.lanes[1].queue, person)
     prove one.lanes[0].queue.count_of(:customer(person))
         + one.lanes[1].queue.count_of(:customer(person))
       == 1
@@ -71,9 +69,7 @@ proof fn cutting_in_ignores_stools(one: [Place], other: [Place], guest: Customer
   claim stays_put(one, guest, host) == stays_put(other, guest, host)
   claim first_separated(cut_in(one, guest, host)) == first_separated(cut_in(other, guest, host))
 
-  queue.finding_ignores_stools(one, other, guest)
   queue.finding_ignores_stools(stepped_out(one, guest), stepped_out(other, guest), host)
-  prove queue.differ_only_in_stools(cut_in(one, guest, host), cut_in(other, guest, host))
 }
 
 proof fn allowed_alike(one: Market, other: Market, seat: Seat, move: Move) {
@@ -85,8 +81,8 @@ proof fn allowed_alike(one: Market, other: Market, seat: Seat, move: Move) {
       and waiting_named(one, guest_name) is some(guest)
       and waiting_named(one, host_name) is some(host)
       and are_waiting_friends(one, guest, host) {
-    same_are_waiting(one, other, guest_name)
-    same_are_waiting(one, other, host_name)
+    same_are_waiting(one, other, guest_name)  // The other market has the same guest,
+    same_are_waiting(one, other, host_name)   // and the same host.
     objection_is_to_cutting_in(one, seat, guest, host)
     objection_is_to_cutting_in(other, seat, guest, host)
     cutting_in_ignores_stools(one.lanes[0].queue, other.lanes[0].queue, guest, host)
