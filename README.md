@@ -1,13 +1,13 @@
 # Two Dumpling Queues
 
-A card game for two to five players, served over TCP. Two queues cross in a market, and four of the customers in them are secretly your relatives. Get them to the right cart before it sells out.
+A card game for two to five players, served over TCP, with bots for any seats but yours. Two queues cross in a market, and four of the customers in them are secretly your relatives. Get them to the right cart before it sells out.
 
 ## Running it
 
     stet build
     tmp/main --listen 127.0.0.1:9000
 
-Each player connects with any line-by-line client, such as `nc 127.0.0.1 9000`, and types `join ROOM NAME`. Once everyone is in the room, anyone types `start`. `help` lists the commands, and `rules` explains the game. Games are kept in memory, and end when the server stops.
+Each player connects with any line-by-line client, such as `nc 127.0.0.1 9000`, and types `join ROOM NAME`. To play alone or fill a table, type `bot NAME`. Once everyone is in the room, any person types `start`. `help` lists the commands, and `rules` explains the game. Games are kept in memory, and end when the server stops.
 
 A silent connection is closed after 10 minutes outside a room, or after an hour in a room with no game going on. Clients who keep typing can still fill the server, and newcomers are then told "The market is full". How many fit depends on the process's limits on memory and file descriptors: 256 descriptors allow 160 clients.
 
@@ -50,6 +50,12 @@ With `--seed 1`, which starts every game alike, this is Ann's first move against
 
 She still has to do something about Nia and Uma, who will buy the last two lamb dumplings. Bob can't swap yet, since Omar and Mei are astride the crossing.
 
+## Bots
+
+Between games, any person in a room can seat a bot with `bot NAME`, or send one away with `dismiss NAME`. Bots stay for the next game, but a person who joins a full room takes the place of the newest. When the last person goes, any game ends and the room closes.
+
+A bot plays under the same rules as you, sees only its own board, and moves 1 to 3 seconds into its turn. For each legal move, it works out the rest of the day as if everyone only discarded afterward, and nobody came for a rival's stool. It chooses the most points for its own relatives, and then the fewest for all other customers. If no card does better than a discard, it discards a swap, or else a save, or else an invite.
+
 ## What's proved
 
 The market:
@@ -65,7 +71,7 @@ A turn:
 - The market changes by just the card's move, one service at cart A and then one at cart B. A stool belongs to the player who saved it. The turn's report has that move and those visits.
 - A player gains 3 or 1 for each of their relatives who gets a first or second choice in those visits, and nothing else. The report has the same points.
 - Each day, every player has four relatives in that day's crowd, who are nobody else's and don't change until the next day.
-- A day ends just when neither cart has anything that a waiting customer likes. Every discard shortens the queues or ends the day, so silent players can't keep one going for good.
+- A day ends just when neither cart has anything that a waiting customer likes. Every discard shortens the queues or ends the day, and no turn adds to their total length within a day. So silent players can't keep one going for good, even with bots at their table.
 - Turns go around the table, skipping just those who have left, and each seat opens one day. The game ends after the last day, or when only one player remains. The winners are the best scorers among those who stayed.
 
 A player's view has the real stock, queues, scores, day and turn, and their own cards, relatives and guests.
@@ -76,12 +82,19 @@ Secrets, in src/secrets.stet. None of these depends on the rivals' cards, their 
 - Whether a player's move is refused, and why.
 - The report of a turn, beyond what the rules reveal: the move, without its stool's guest, who comes up to each cart and whose relatives they are, and at the end of a day, everyone's relatives.
 
+A bot, in src/bot.stet and src/rehearsal.stet:
+
+- The move that it chooses on its turn is never refused.
+- That move comes from its own view alone, so it doesn't depend on any of those secrets.
+
 ### Where the proofs stop
 
-They're about calls that return. A turn is proved not to panic, apart from two checks that are left to run time: that a score doesn't overflow, and that nobody is lined up twice in a deal. A panic in the rooms, the board or the wording isn't ruled out. A panic in a command undoes it and ends that one connection.
+They're about calls that return. A turn is proved not to panic, apart from two checks that are left to run time: that a score doesn't overflow, and that nobody is lined up twice in a deal. A panic in the rooms, the board, the wording or a bot's choice isn't ruled out. A panic in a command undoes it and ends that one connection. One in a bot's turn is undone and logged, and after 3 minutes the bot discards, like any player who's out of time.
 
 They end at the values that `Game` hands out: a view, a refusal and a turn's report. That a connection plays its own seat, and is sent those values in words and nothing else, is only tested, over whole random games on a simulated network.
 
 They say nothing of timing, or of what a player can infer from a deal. The six who start ahead of the crossing are known to be strangers, for one. That the deck is shuffled, and that a customer's place, name and tastes don't give away their family, is only tested. Each game is dealt from a 63-bit seed by a generator that isn't cryptographic, and anyone who knows `--seed` knows every secret.
 
 The rest is only tested too: that the crossing comes after place 3, a deal's stock, tastes and layout, that a family is a parent, a child and two others, parsing, wording, that a board fits in 80 columns, rooms, that strangers can't flood a player, hanging up on other protocols, disconnections, and the time limits on a turn, on silence and on a client who stops reading.
+
+For bots, these are only tested: that one always comes up with a move, and the best by its rule, that the same printed board gives the same move, that it's handed its own seat's view, when it moves, seating and dismissing, that a room and its game end with their last person, and that people are answered within a second while 100 rooms of four bots play.
