@@ -1,7 +1,7 @@
 # Notes
 
 ## Open questions
-None.
+- **Is the limit on talk acceptable?** The ticket for `say` gives none, but with none, anyone could talk faster than I can read and get me cut off, against rule 8. So rule 8 wins, and a flood gets a fourth refusal. The figures, under "Other rules", are about what a link of 2,000 bytes a second has left after a room's comings and goings.
 
 ## Rules that must always hold
 1. Every unserved customer stands in exactly one place in one queue, and nobody is served twice.
@@ -18,9 +18,11 @@ None.
 12. A bot never cheats: its move depends only on what its own board shows, and its secrets are kept as mine are.
 13. A bot always makes a legal move, and never holds up a game.
 14. No room or game outlasts the last person in it.
+15. What I say is heard only in my room, as I typed it and under my name.
+16. Talking changes nothing in a game: it costs no card and no turn, and neither shortens nor lengthens anyone's time to move.
 
 ## Other rules
-- A name, for a room or a player, is 1 to 12 letters or digits. Case is ignored everywhere.
+- A name, for a room or a player, is 1 to 12 letters or digits. Case is ignored everywhere, but what's said keeps its capitals.
 - This is a game among friends, with no passwords and no prizes. Anyone who knows a room's name may join it and start its game. The secrets needn't withstand a determined cheat, so a game comes from one 63-bit seed, by a generator that isn't cryptographic.
 - Players, bots included, take turns in the order that they joined, and each opens one day. Tied players share the win.
 - A room can't be joined during a game, and stays open for another afterward.
@@ -48,7 +50,10 @@ None.
 - A player who hasn't moved in 3 minutes discards a card. The time starts again if someone leaves.
 - Leaving or losing the connection gives up the seat for good, and any chance of winning. The relatives stay in line. If only one player remains, and is a person, they win at once. If only bots remain, any game ends and the room closes, bots and all.
 - A board's line of scores that would pass 80 columns is broken after the last comma that fits, and goes on in the next line, indented by two spaces. Messages outside the board aren't broken.
+- Any person in a room may `say TEXT` at any time. Every person there, the speaker included, hears one line, "ann says: TEXT", with no board after it, and all hear the talk in the same order. It isn't kept for those who join later. Bots neither talk nor listen.
+- The text is the rest of the line, without the spaces and tabs at its ends or the carriage return of a line's ending. `say` is refused, in this order, with no text, with text that isn't UTF-8 or has a control character (U+0000 to U+001F, or U+007F to U+009F, so an inner tab too), outside a room, and over the limit on talk.
+- A room takes 12,000 bytes of talk at once, and then 500 a second, counted as they're heard. Beyond that, each person has 50 bytes a second of their own from when they join, and can save up 300, so nobody can be shouted down. A line that fits in neither gets "No: That's too much talk at once. Try again in a few seconds." Someone with no other person in their room has no limit.
 - A refusal begins with "No:", and only its player is told.
 - An unknown line, or one over 256 bytes, is refused. A connection is closed, with none of its later lines run, if it sends a line over 256 bytes before its first command, or opens with HTTP, TLS or STUN.
 - A client who has stopped reading is closed, and loses their seat, within two minutes of when the server can send them no more.
-- A connection is closed after 10 minutes of silence outside a room, or an hour in a room with no game going on, which hears that it leaves. The hour counts from its last whole line, even a blank or refused one, or from the end of the room's last game if that's later, even a game in which it typed nothing. Hearing others come and go, bots included, doesn't restart it.
+- A connection is closed after 10 minutes of silence outside a room, or an hour in a room with no game going on, which hears that it leaves. The hour counts from its last whole line, even a blank or refused one, or from the end of the room's last game if that's later, even a game in which it typed nothing. Hearing others talk, or come and go, bots included, doesn't restart it.
