@@ -9,12 +9,17 @@ pub const max_label_size = 12
 pub type Label = Text
   where 1 <= it.size <= max_label_size and it.bytes.all(byte => byte is 'a'..='z' | '0'..='9')
 
+// What a player says to their room. With a control character, it could pass for another's line.
+pub type Remark = Text
+  where not it.is_empty() and it.chars.all(char => Int(char) is not 0..=0x1f | 0x7f..=0x9f)
+
 pub type Command =
   | join(room: Label, player: Label)
   | bot(Label)
   | dismiss(Text)
   | start
   | play(Move)
+  | say(Remark)
   | look
   | leave
   | rules
@@ -34,6 +39,7 @@ pub const help = """
     save NAME PLACE      save a place for a customer, as in: save mei b4
     invite NAME FRIEND   have NAME cut in behind FRIEND, as in: invite mei tao
     discard CARD         spend your turn trading a card for a new one
+    say TEXT             talk to everyone in the room
     look                 show the market again
     leave                leave the room, and any game for good
     rules                explain the game
@@ -63,6 +69,11 @@ pub const rules = """
   """
 
 pub fn parse(line: [u8]) -> Command fails BadLine {
+  // What's said keeps its capitals, its inner spaces and any bad bytes, so it isn't split up.
+  if line.words().first() is some(word) and word.equals_no_case_ascii("say") {
+    return :say(parse_remark(line.trim_start()[word.size..]))
+  }
+
   text = line.utf8_lossy().lower_ascii()
   match text.words().list() {
     ["join", room, player] => :join(parse_label(room), parse_label(player))
@@ -86,6 +97,15 @@ pub fn parse(line: [u8]) -> Command fails BadLine {
     ["quit"] => :quit
     else => fail BadLine.unknown
   }
+}
+
+const blanks = ascii_set(" \t")
+
+fn parse_remark(rest: [u8]) -> Remark fails BadLine {
+  bytes = rest.trim_chars(blanks)
+  if bytes.is_empty() { fail BadLine.misused("Type: say TEXT") }
+  if bytes.utf8() is some(text) and Remark.of(text) is some(remark) { return remark }
+  fail BadLine.misused("That can't be shown.")
 }
 
 fn parse_label(word: Str) -> Label fails BadLine {

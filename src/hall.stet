@@ -5,7 +5,7 @@ import shared_state { SharedState, Table, Tx, Visitor }
 import tasks
 import ./board
 import ./bot
-import ./command { Label }
+import ./command { Label, Remark }
 import ./deal { PlayerCount, max_players, min_players }
 import ./game { Game, Move, Seat }
 import ./story
@@ -189,6 +189,11 @@ pub fn Hall.dismiss_bot(edit self, edit tx: Tx, id: ClientId, name: Str) fails R
 
   _ = room.members.remove(at)
   @tell_room(edit tx, room_name, "{room.name_of(id)} dismisses {name}. {room.roll_call()}")
+}
+
+pub fn Hall.say(edit self, edit tx: Tx, id: ClientId, remark: Remark) fails Refused {
+  room_name = @room_of(id)
+  @tell_room(edit tx, room_name, "{@rooms.at(room_name).name_of(id)} says: {remark}")
 }
 
 pub fn Hall.leave(edit self, edit tx: Tx, id: ClientId) fails Refused {

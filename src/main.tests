@@ -595,6 +595,7 @@ fn line_like(kind: Command, stranger: Str) -> Text {
     :dismiss(_) => "dismiss b{stranger}\n"
     :start => "start\n"
     :play(_) => "discard swap\ndiscard save\ndiscard invite\n"
+    :say(_) => "say {"x".repeat(252)}\n"
     :look => "look\n"
     :leave => "leave\n"
     :rules => "rules\n"
@@ -1138,5 +1139,132 @@ test "whoever comes and goes, a room holds just whom it should, and never only b
         expect if here is some(list) { heard.contains(list) } else { name == person or heard == "" }
       }
     }
+  })
+}
+
+// Expects that Ann and Bob each hear just these lines when the speaker sends the text.
+fn expect_both_hear(speaker: Str, text: Str, lines: Str) {
+  expect send(speaker, text) == lines
+  expect receive(if speaker == "ann" { "bob" } else { "ann" }) == lines
+}
+
+test "talk is heard by those in the room at the time, and nobody else" with scenarios {
+  with_server(() => {
+    gather("tea", ["ann", "bob"])
+    gather("cake", ["cy"])
+    expect_both_hear("ann", "say Good luck, Bob!\n", "ann says: Good luck, Bob!\n")
+    expect receive("cy") == ""
+    expect send("dee", "join tea dee\n")
+      == welcome + "dee joins tea. Here: ann, bob, dee. When all are here, type: start\n"
+    expect send("ann", "help\n").contains("\n  say TEXT ")
+  })
+}
+
+test "talk keeps its capitals, its inner spaces and its language" with scenarios {
+  with_server(() => {
+    gather("tea", ["ann", "bob"])
+    expect_both_hear(
+      "bob",
+      "SAY   Two  Spaces, café, 饺子  \r\n",
+      "bob says: Two  Spaces, café, 饺子\n",
+    )
+  })
+}
+
+const no_text = "No: Type: say TEXT\n"
+const unshowable = "No: That can't be shown.\n"
+
+test "talk is refused with no text, then with bad text, and then outside a room" with scenarios {
+  bad_characters: List<List<u8>> = [[0x1b], ['\r'], [0xff], [0xc2, 0x9b]]
+  with_server(() => {
+    gather("tea", ["ann", "bob"])
+    expect send("new", "say hello\n") == welcome + no_room
+    for speaker in ["ann", "new"] {
+      expect send(speaker, "say\nsay   \nsay\r\n") == no_text.repeat(3)
+      expect send(speaker, "say a\r\r\n") == unshowable
+      for bad in bad_characters {
+        expect write_bytes(speaker, concat(["say a", bad, "b\n"]), 1s).bytes() == unshowable
+      }
+    }
+
+    expect receive("bob") == ""
+  })
+}
+
+test "a line of talk may have 256 bytes, and isn't broken" with scenarios {
+  ending = each("\n", "\r\n")
+  with_server(() => {
+    gather("tea", ["ann", "bob"])
+    expect_both_hear("ann", "say {"x".repeat(252)}{ending}", "ann says: {"x".repeat(252)}\n")
+    expect send("ann", "say {"x".repeat(253)}{ending}") == "No: That line is too long.\n"
+    expect receive("bob") == ""
+  })
+}
+
+test "lines that are sent together are heard in order" with scenarios {
+  with_server(() => {
+    gather("tea", ["ann", "bob"])
+    heard = "ann says: one\nann says: two\nann says: three\n"
+    expect_both_hear("ann", "say one\nsay two\nsay three\n", heard)
+  })
+}
+
+test "when everyone talks at once, all hear the same order" with scenarios {
+  players: List<Text> = ["ann", "bob", "cy", "di", "eve"]
+  with_server(() => {
+    gather("tea", players)
+    replies = simulate(only: [], () => tasks.map(players, player => {
+      send(player, "say 1\nsay 2\n") + send(player, "say 3\n") + receive(player)
+    }))
+
+    expect replies.all(reply => reply == replies[0]) and replies[0].lines().size == 15
+    for player in players {
+      expect replies[0].lines().filter_map(line => line.strip_prefix("{player} says: "))
+        == ["1", "2", "3"]
+    }
+  })
+}
+
+test "talk changes no board, and no turn's time" with scenarios {
+  with_server(() => {
+    gather("tea", ["ann", "bob"])
+    started_ms = checkpoint().at
+    _ = send("ann", "start\n")
+    _ = receive("bob")
+    boards = [send("ann", "look\n"), send("bob", "look\n")]
+    wait(1m)
+    expect_both_hear("bob", "say Your go\n", "bob says: Your go\n")
+    wait(1m)
+    expect_both_hear("ann", "say swap\n", "ann says: swap\n")
+    expect [send("ann", "look\n"), send("bob", "look\n")] == boards
+
+    expect write_bytes("bob", "", 3m).bytes().starts_with("\nann is out of time.\n")
+    expect 180_000 <= checkpoint().at - 100 - started_ms <= 181_000
+  })
+}
+
+test "talk changes neither a bot's move nor its time" with scenarios {
+  with_server(() => {
+    gather("tea", ["ann", "bob"])
+    _ = send("bob", "leave\n")
+    _ = send("ann", "bot kit\nstart\n")
+    moved_ms = checkpoint().at
+    expect send("ann", "invite xia cora\nsay Be gentle\n")
+      .ends_with("Waiting for kit.\nann says: Be gentle\n")
+    expect await_bot("ann", moved_ms).starts_with("\nkit has Bea cut in behind Ravi.\n")
+    expect receive("bob") == ""
+  })
+}
+
+test "talking starts the speaker's hour again, but not a listener's" with scenarios {
+  with_server(() => {
+    gather("tea", ["ann", "bob"])
+    wait(50m)
+    expect_both_hear("ann", "say Still there?\n", "ann says: Still there?\n")
+    wait(10m)
+    expect is_closed_for_silence("bob")
+    expect receive("ann") == "bob leaves. Here: ann.\n"
+    wait(49m)
+    expect is_undisturbed("ann")
   })
 }

@@ -104,6 +104,7 @@ fn run(id: ClientId, request: Command) {
     :dismiss(name) => state.dismiss_bot(edit tx, id, name)
     :start => state.start(edit tx, id)
     :play(move) => state.play(edit tx, id, move)
+    :say(remark) => state.say(edit tx, id, remark)
     :look => state.look(edit tx, id)
     :leave => state.leave(edit tx, id)
     :rules => state.tell(edit tx, id, command.rules)
