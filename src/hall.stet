@@ -27,6 +27,10 @@ const output_added = tasks.Notify.new()
 // they can read.
 const join_pace = BucketLimit { n: 1, per: 1s, burst: 4 * max_players }
 
+// Talk is limited for the same reason, in bytes as they're heard. It has about what a slow link can
+// carry on top of those joins.
+const room_talk_pace = BucketLimit { n: 500, per: 1s, burst: 12_000 }
+
 pub type ClientId = Int
 
 // What a client has yet to be sent. If `is_last` is set, its connection ends after that.
@@ -36,7 +40,7 @@ pub data Outbox { text: Text = "", is_last: Bool = false }
 type Client { outbox: Outbox = Outbox {}, room: Label? = none, silent_since: MonotonicTime }
 
 type Member { client: ClientId?, name: Label }  // A bot has no client.
-type Room { members: List<Member> = [], sitting: Sitting? = none, joins: Bucket }
+type Room { members: List<Member> = [], sitting: Sitting? = none, joins: Bucket, talk: Bucket }
 
 // A game in progress. `players` has the name in each seat, including those who have left.
 type Sitting { game: Game, players: List<Text>, shown_at: MonotonicTime }
@@ -166,7 +170,9 @@ pub fn Hall.join(edit self, edit tx: Tx, id: ClientId, room_name: Label, name: L
     fails Refused {
   if @is_seated(id) { fail Refused { reason: "You're already in a room." } }
   if not @rooms.has(room_name) {
-    @rooms.put(room_name, Room { joins: Bucket.full(join_pace, Clock.monotonic()) })
+    now = Clock.monotonic()
+    room = Room { joins: Bucket.full(join_pace, now), talk: Bucket.full(room_talk_pace, now) }
+    @rooms.put(room_name, room)
   }
 
   @admit(edit tx, room_name, Member { client: id, name })
@@ -191,9 +197,29 @@ pub fn Hall.dismiss_bot(edit self, edit tx: Tx, id: ClientId, name: Str) fails R
   @tell_room(edit tx, room_name, "{room.name_of(id)} dismisses {name}. {room.roll_call()}")
 }
 
+fn try_spend(edit allowance: Bucket, pace: BucketLimit, size: Int) -> Bool {
+  decision = allowance.try_take_many(pace, Clock.monotonic(), size) catch _ {
+    panic("a full allowance has room for any line")
+  }
+
+  decision is :allowed
+}
+
+// Counts `size` bytes toward the limit on talk, or returns false if they'd pass it.
+fn Room.try_talk(edit self, size: Int) -> Bool {
+  if @clients().size == 1 { return true }  // There's nobody else to flood.
+  try_spend(edit @talk, room_talk_pace, size)
+}
+
 pub fn Hall.say(edit self, edit tx: Tx, id: ClientId, remark: Remark) fails Refused {
   room_name = @room_of(id)
-  @tell_room(edit tx, room_name, "{@rooms.at(room_name).name_of(id)} says: {remark}")
+  edit room = @rooms.at_to_edit(room_name)
+  line = "{room.name_of(id)} says: {remark}"
+  if not room.try_talk(line.size + "\n".size) {
+    fail Refused { reason: "That's too much talk at once. Try again in a few seconds." }
+  }
+
+  @tell_room(edit tx, room_name, line)
 }
 
 pub fn Hall.leave(edit self, edit tx: Tx, id: ClientId) fails Refused {

@@ -1268,3 +1268,64 @@ test "talking starts the speaker's hour again, but not a listener's" with scenar
     expect is_undisturbed("ann")
   })
 }
+
+const longest_say = "say {"x".repeat(252)}\n"
+const too_much_talk = "No: That's too much talk at once. Try again in a few seconds.\n"
+
+// Sends `count` of the longest lines, reading as it goes, and returns the replies.
+fn flood(speaker: Str, count: Int) -> Text {
+  var replies = ""
+  for _ in 0..count / 100 { replies.add(send(speaker, longest_say.repeat(100))) }
+  replies
+}
+
+test "a flood of talk can't get a player cut off, or cost them their turn" with scenarios {
+  with_server(() => {
+    _ = start_game()
+    _ = flood("bob", 2000)
+    expect send("ann", "discard swap\n").contains("\nann discards a swap.\n")
+  })
+}
+
+test "a room takes 12,000 bytes of talk at once, and then 500 a second" with scenarios {
+  line = "say {"x".repeat(239)}\n"
+  heard = "ann says: {"x".repeat(239)}\n"
+  expect heard.size == 250
+  with_server(() => {
+    gather("tea", ["ann", "bob"])
+    gather("cake", ["cy", "di"])
+    expect send("ann", line.repeat(50)) == heard.repeat(48) + too_much_talk.repeat(2)
+    wait(900ms)
+    expect send("ann", line.repeat(3)) == heard.repeat(2) + too_much_talk
+    expect send("cy", line.repeat(48)).count("cy says: ") == 48
+    expect receive("bob") == heard.repeat(50)
+    expect send("ann", "say\nsay \u{1b}\n") == no_text + unshowable
+  })
+}
+
+test "someone who is alone with bots may say any amount" with scenarios {
+  with_server(() => {
+    ann_with_bots(["kit"])
+    expect flood("ann", 200) == "ann says: {"x".repeat(252)}\n".repeat(200)
+  })
+}
+
+test "talk on top of comings and goings is no more than a slow link can carry" with scenarios {
+  talk = each("say x\n".repeat(80), longest_say.repeat(4))
+  with_server(() => {
+    gather("tea", ["ann"])
+    since = checkpoint()
+    var received = 0
+    for _ in 0..120 {
+      _ = send(
+        "eve",
+        "join tea eve\nstart\n{talk}leave\n".repeat(if received == 0 { 20 } else { 2 }),
+      )
+      reply = write_bytes("ann", "", 1s)
+      received += reply.bytes().size
+      seconds = (checkpoint().at - since.at) / 1000
+      expect received <= 40_000 + 2000 * seconds and not reply.is_closed()
+      wait(800ms)
+    }
+  })
+}
