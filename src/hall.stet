@@ -28,8 +28,9 @@ const output_added = tasks.Notify.new()
 const join_pace = BucketLimit { n: 1, per: 1s, burst: 4 * max_players }
 
 // Talk is limited for the same reason, in bytes as they're heard. It has about what a slow link can
-// carry on top of those joins.
+// carry on top of those joins. Most is shared, but each member has a little that nobody can use up.
 const room_talk_pace = BucketLimit { n: 500, per: 1s, burst: 12_000 }
+const own_talk_pace = BucketLimit { n: 50, per: 1s, burst: 300 }
 
 pub type ClientId = Int
 
@@ -39,7 +40,7 @@ pub data Outbox { text: Text = "", is_last: Bool = false }
 // `silent_since` starts again at each whole line from the client, and whenever its game ends.
 type Client { outbox: Outbox = Outbox {}, room: Label? = none, silent_since: MonotonicTime }
 
-type Member { client: ClientId?, name: Label }  // A bot has no client.
+type Member { client: ClientId?, name: Label, talk: Bucket }  // A bot has no client.
 type Room { members: List<Member> = [], sitting: Sitting? = none, joins: Bucket, talk: Bucket }
 
 // A game in progress. `players` has the name in each seat, including those who have left.
@@ -109,6 +110,13 @@ fn Hall.room_of(self, id: ClientId) -> Label fails Refused {
   @clients.at(id).room else fail Refused { reason: "You aren't in a room. Type: join ROOM NAME" }
 }
 
+// A newcomer has no talk saved up, or joining again would be a way around the limit.
+fn Member.new(client: ClientId?, name: Label) -> Member {
+  var talk = Bucket.full(own_talk_pace, Clock.monotonic())
+  _ = try_spend(edit talk, own_talk_pace, own_talk_pace.burst)
+  Member { client, name, talk }
+}
+
 fn Member.is_bot(self) -> Bool { @client is none }
 
 fn Room.clients(self) -> List<ClientId> { @members.filter_map(member => member.client) }
@@ -175,14 +183,14 @@ pub fn Hall.join(edit self, edit tx: Tx, id: ClientId, room_name: Label, name: L
     @rooms.put(room_name, room)
   }
 
-  @admit(edit tx, room_name, Member { client: id, name })
+  @admit(edit tx, room_name, Member(id, name))
   @clients.at_to_edit(id).room = room_name
   @announce_arrival(edit tx, room_name, "{name} joins {room_name}.")
 }
 
 pub fn Hall.seat_bot(edit self, edit tx: Tx, id: ClientId, name: Label) fails Refused {
   room_name = @room_of(id)
-  @admit(edit tx, room_name, Member { client: none, name })
+  @admit(edit tx, room_name, Member(none, name))
   @announce_arrival(edit tx, room_name, "{@rooms.at(room_name).name_of(id)} seats {name}, a bot.")
 }
 
@@ -205,17 +213,19 @@ fn try_spend(edit allowance: Bucket, pace: BucketLimit, size: Int) -> Bool {
   decision is :allowed
 }
 
-// Counts `size` bytes toward the limit on talk, or returns false if they'd pass it.
-fn Room.try_talk(edit self, size: Int) -> Bool {
+// Counts `size` bytes toward the room's limit, or else the speaker's. Returns false if neither has
+// room for them.
+fn Room.try_talk(edit self, id: ClientId, size: Int) -> Bool {
   if @clients().size == 1 { return true }  // There's nobody else to flood.
-  try_spend(edit @talk, room_talk_pace, size)
+  edit speaker = @members.first_where(member => member.client == id) else panic("not in their room")
+  try_spend(edit @talk, room_talk_pace, size) or try_spend(edit speaker.talk, own_talk_pace, size)
 }
 
 pub fn Hall.say(edit self, edit tx: Tx, id: ClientId, remark: Remark) fails Refused {
   room_name = @room_of(id)
   edit room = @rooms.at_to_edit(room_name)
   line = "{room.name_of(id)} says: {remark}"
-  if not room.try_talk(line.size + "\n".size) {
+  if not room.try_talk(id, line.size + "\n".size) {
     fail Refused { reason: "That's too much talk at once. Try again in a few seconds." }
   }
 

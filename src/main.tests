@@ -1303,6 +1303,20 @@ test "a room takes 12,000 bytes of talk at once, and then 500 a second" with sce
   })
 }
 
+test "nobody can be shouted down, even with the longest name and line" with scenarios {
+  name = "abcdefghijkl"
+  heard = "{name} says: {"x".repeat(252)}\n"
+  with_server(() => {
+    gather("tea", [name, "eve"])
+    for _ in 0..3 {
+      wait(6s)
+      expect (flood("eve", 100) + send("eve", "say x\n".repeat(100))).ends_with(too_much_talk)
+      expect send(name, longest_say.repeat(2)).ends_with(heard + too_much_talk)
+      expect receive("eve") == heard
+    }
+  })
+}
+
 test "someone who is alone with bots may say any amount" with scenarios {
   with_server(() => {
     ann_with_bots(["kit"])
@@ -1311,21 +1325,30 @@ test "someone who is alone with bots may say any amount" with scenarios {
 }
 
 test "talk on top of comings and goings is no more than a slow link can carry" with scenarios {
-  talk = each("say x\n".repeat(80), longest_say.repeat(4))
+  talk = each("say x\n".repeat(60), longest_say.repeat(4))
+  stayers: List<Text> = each([], ["t0", "t1", "t2"])
+  visit = "join tea eve\n{if stayers.is_empty() { "start\n" } else { "" }}{talk}leave\n"
   with_server(() => {
     gather("tea", ["ann"])
+    gather("tea", stayers)
     since = checkpoint()
     var received = 0
-    for _ in 0..120 {
-      _ = send(
-        "eve",
-        "join tea eve\nstart\n{talk}leave\n".repeat(if received == 0 { 20 } else { 2 }),
-      )
+    for round in 0..120 {
+      _ = send("eve", visit.repeat(if round == 0 { 20 } else { 2 }))
+      _ = tasks.map(stayers, name => send(name, talk))
       reply = write_bytes("ann", "", 1s)
       received += reply.bytes().size
       seconds = (checkpoint().at - since.at) / 1000
       expect received <= 40_000 + 2000 * seconds and not reply.is_closed()
       wait(800ms)
     }
+  })
+}
+
+test "joining again gains no talk" with scenarios {
+  with_server(() => {
+    gather("tea", ["ann"])
+    _ = send("eve", "join tea eve\n{longest_say.repeat(5)}leave\n".repeat(20))
+    expect receive("ann").count("eve says: ") == 12_000 / 263
   })
 }
