@@ -683,6 +683,17 @@ fn Mirror.try_move(edit self, seat: Seat, line: Str) {
   @expect_report(story.of_turn(turn, @players), seat, reply)
 }
 
+// The mirror's game and time don't change, so the server's mustn't either.
+fn Mirror.say(self, speaker: Seat, text: Str) {
+  line = "{@players[speaker]} says: {text}\n"
+  expect send(@players[speaker], "say {text}\n") == line
+  for seat, player in @players {
+    if seat != speaker {
+      expect receive(player) == if @present.has(seat) { line } else { "" }
+    }
+  }
+}
+
 fn Mirror.time_out(edit self, seat: Seat) {
   // These waits can add up to an hour, so the onlooker sends a blank line to keep their place.
   expect send("onlooker", "\n") == ""
@@ -732,12 +743,13 @@ fn play_mirrored(seed: Int, players: [Text], edit rng: Rng) -> List<Text> {
 
   while mirror.game.turn is some(seat) {
     anyone = mirror.present[rng.below(mirror.present.size)]
-    match rng.below(40) {
+    match rng.below(43) {
       _ if mirror.time_on_turn() > 2m => mirror.time_out(seat)
       0 => mirror.leave(anyone, hangs_up: rng.below(2) == 0)
       1..=3 => mirror.time_out(seat)
       4..=7 => expect send(players[anyone], "look\n") == mirror.board_for(anyone)
       8..=12 => mirror.try_move(anyone, random_move(mirror.game.view(anyone), edit rng))
+      13..=15 => mirror.say(anyone, random_move(mirror.game.view(anyone), edit rng))
       else => mirror.try_move(seat, random_move(mirror.game.view(seat), edit rng))
     }
   }
