@@ -69,6 +69,11 @@ pub const rules = """
   """
 
 pub fn parse(line: [u8]) -> Command fails BadLine {
+  // A remark is all that follows the three letters of its command, but for the blanks at its ends.
+  claim if succeeds and result is :say(remark) {
+    remark.bytes == line.trim_start()[3..].trim_chars(ascii_set(" \t"))
+  }
+
   // What's said keeps its capitals, its inner spaces and any bad bytes, so it isn't split up.
   if line.words().first() is some(word) and word.equals_no_case_ascii("say") {
     return :say(parse_remark(line.trim_start()[word.size..]))
@@ -99,9 +104,17 @@ pub fn parse(line: [u8]) -> Command fails BadLine {
   }
 }
 
+spec fn has_control(text: Str) -> Bool {
+  text.chars.any(char => Int(char) <= 0x1f or 0x7f <= Int(char) <= 0x9f)
+}
+
 const blanks = ascii_set(" \t")
 
 fn parse_remark(rest: [u8]) -> Remark fails BadLine {
+  spec typed = rest.trim_chars(ascii_set(" \t"))
+  claim if succeeds { result.bytes == typed }
+  claim succeeds == (typed.size > 0 and typed.utf8() is some(text) and not has_control(text))
+
   bytes = rest.trim_chars(blanks)
   if bytes.is_empty() { fail BadLine.misused("Type: say TEXT") }
   if bytes.utf8() is some(text) and Remark.of(text) is some(remark) { return remark }

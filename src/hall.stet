@@ -103,6 +103,11 @@ pub fn Hall.tell(edit self, edit tx: Tx, id: ClientId, message: Str) {
 }
 
 fn Hall.tell_room(edit self, edit tx: Tx, room_name: Str, message: Str) {
+  claim every other: ClientId {
+    identical(@clients.get(other), (old @clients).get(other))
+      or @rooms.at(room_name).clients().has(other)
+  }
+
   for id in @rooms.at(room_name).clients() { @tell(edit tx, id, message) }
 }
 
@@ -119,7 +124,11 @@ fn Member.new(client: ClientId?, name: Label) -> Member {
 
 fn Member.is_bot(self) -> Bool { @client is none }
 
-fn Room.clients(self) -> List<ClientId> { @members.filter_map(member => member.client) }
+fn Room.clients(self) -> List<ClientId> {
+  claim every id in result { @members.any(member => member.client == id) }
+
+  @members.filter_map(member => member.client)
+}
 
 fn Room.roll_call(self) -> Text {
   names = @members.map(member => "{member.name}{if member.is_bot() { " (bot)" } else { "" }}")
@@ -127,6 +136,8 @@ fn Room.roll_call(self) -> Text {
 }
 
 fn Room.name_of(self, id: ClientId) -> Text {
+  claim @members.any(member => member.client == id and member.name == result)
+
   (@members.first_where(member => member.client == id) else panic("not in their room")).name
 }
 
@@ -222,6 +233,23 @@ fn Room.try_talk(edit self, id: ClientId, size: Int) -> Bool {
 }
 
 pub fn Hall.say(edit self, edit tx: Tx, id: ClientId, remark: Remark) fails Refused {
+  // No game changes, and nor does the time that its turn began.
+  claim every name: Text {
+    identical(@rooms.get(name)?.sitting, (old @rooms).get(name)?.sitting)
+  }
+
+  // All that's sent is the remark, under the speaker's name.
+  claim before Hall.tell(message: sent) {
+    (old @clients).at(id).room is some(name)
+      and sent == "{(old @rooms).at(name).name_of(id)} says: {remark}"
+  }
+
+  // Nobody outside the speaker's room is sent anything.
+  claim every other: ClientId {
+    identical(@clients.get(other), (old @clients).get(other))
+      or ((old @clients).at(id).room is some(name) and (old @rooms).at(name).clients().has(other))
+  }
+
   room_name = @room_of(id)
   edit room = @rooms.at_to_edit(room_name)
   line = "{room.name_of(id)} says: {remark}"
