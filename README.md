@@ -50,6 +50,12 @@ With `--seed 1`, which starts every game alike, this is Ann's first move against
 
 She still has to do something about Nia and Uma, who will buy the last two lamb dumplings. Bob can't swap yet, since Omar and Mei are astride the crossing.
 
+## Talking
+
+Any person in a room can type `say TEXT`, between games or during one. Everyone there hears one line, such as `ann says: Good luck, Bob!` The text may be in any language, but can't have control characters, and a line has 256 bytes at most. Talking isn't a move, and bots neither talk nor listen.
+
+So that a flood can't get a slow reader cut off, a room takes 12,000 bytes of talk at once, which is about 45 of the longest lines, and then 500 a second. Each person has another 50 a second that nobody else can use up. Talk beyond that is refused.
+
 ## Bots
 
 Between games, any person in a room can seat a bot with `bot NAME`, or send one away with `dismiss NAME`. Bots stay for the next game, but a person who joins a full room takes the place of the newest. When the last person goes, any game ends and the room closes.
@@ -87,14 +93,22 @@ A bot, in src/bot.stet and src/rehearsal.stet:
 - The move that it chooses on its turn is never refused.
 - That move comes from its own view alone, so it doesn't depend on any of those secrets.
 
+Talk, in src/command.stet and src/hall.stet:
+
+- The text of a `say` is the rest of its line, byte for byte, without the spaces and tabs at its ends. It's accepted just when it's UTF-8, isn't empty and has no control character.
+- Saying it sends nothing but that text under the speaker's name, and sends it to nobody outside their room.
+- It changes no game, and no turn's time.
+
 ### Where the proofs stop
 
 They're about calls that return. A turn is proved not to panic, apart from two checks that are left to run time: that a score doesn't overflow, and that nobody is lined up twice in a deal. A panic in the rooms, the board, the wording or a bot's choice isn't ruled out. A panic in a command undoes it and ends that one connection. One in a bot's turn is undone and logged, and after 3 minutes the bot discards, like any player who's out of time.
 
-They end at the values that `Game` hands out: a view, a refusal and a turn's report. That a connection plays its own seat, and is sent those values in words and nothing else, is only tested, over whole random games on a simulated network.
+For a game, they end at the values that `Game` hands out: a view, a refusal and a turn's report. That a connection plays its own seat, and is sent those values in words and nothing else, is only tested, over whole random games on a simulated network.
 
 They say nothing of timing, or of what a player can infer from a deal. The six who start ahead of the crossing are known to be strangers, for one. That the deck is shuffled, and that a customer's place, name and tastes don't give away their family, is only tested. Each game is dealt from a 63-bit seed by a generator that isn't cryptographic, and anyone who knows `--seed` knows every secret.
 
 The rest is only tested too: that the crossing comes after place 3, a deal's stock, tastes and layout, that a family is a parent, a child and two others, parsing, wording, that a board fits in 80 columns, rooms, that strangers can't flood a player, hanging up on other protocols, disconnections, and the time limits on a turn, on silence and on a client who stops reading.
+
+For talk, these are only tested: that `say` is recognized and its refusals' words and order, that everyone in the room does hear it, once and in the same order, that a connection is sent its own messages, whose hour of silence it restarts, and the limit on talk.
 
 For bots, these are only tested: that one always comes up with a move, and the best by its rule, that the same printed board gives the same move, that it's handed its own seat's view, when it moves, seating and dismissing, that a room and its game end with their last person, and that people are answered within a second while 100 rooms of four bots play.
