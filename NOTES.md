@@ -1,7 +1,7 @@
 # Notes
 
 ## Open questions
-- **Is the limit on talk acceptable?** The ticket for `say` gives none, but with none, anyone could talk faster than I can read and get me cut off, against rule 8. So rule 8 wins, and a flood gets a fourth refusal. The figures, under "Other rules", are about what a link of 2,000 bytes a second has left after a room's comings and goings.
+- **Is the limit on talk acceptable?** The ticket for `say` gives none, but with none, anyone could talk faster than I can read and get me cut off, against rule 8. So rule 8 wins, and a flood gets a fourth refusal. The figures, under "Other rules", are what's left of a slow link's 40,000 bytes at once and 2,000 a second, after the most that a room's comings and goings can send.
 
 ## Rules that must always hold
 1. Every unserved customer stands in exactly one place in one queue, and nobody is served twice.
@@ -52,7 +52,7 @@
 - A board's line of scores that would pass 80 columns is broken after the last comma that fits, and goes on in the next line, indented by two spaces. Messages outside the board aren't broken.
 - Any person in a room may `say TEXT` at any time. Every person there, the speaker included, hears one line, "ann says: TEXT", with no board after it, and all hear the talk in the same order. It isn't kept for those who join later. Bots neither talk nor listen.
 - The text is the rest of the line, without the spaces and tabs at its ends or the carriage return of a line's ending. `say` is refused, in this order, with no text, with text that isn't UTF-8 or has a control character (U+0000 to U+001F, or U+007F to U+009F, so an inner tab too), outside a room, and over the limit on talk.
-- A room takes 12,000 bytes of talk at once, and then 500 a second, counted as they're heard. Beyond that, each person has 50 bytes a second of their own from when they join, and can save up 300, so nobody can be shouted down. A line that fits in neither gets "No: That's too much talk at once. Try again in a few seconds." Someone with no other person in their room has no limit.
+- A room takes 6,000 bytes of talk at once, and then 200 a second, counted as they're heard. Beyond that, each person has 30 bytes a second of their own from when they join, and can save up 300, so nobody can be shouted down. A line that fits in neither gets "No: That's too much talk at once. Try again in a few seconds." Someone with no other person in their room has no limit.
 - A refusal begins with "No:", and only its player is told.
 - An unknown line, or one over 256 bytes, is refused. A connection is closed, with none of its later lines run, if it sends a line over 256 bytes before its first command, or opens with HTTP, TLS or STUN.
 - A client who has stopped reading is closed, and loses their seat, within two minutes of when the server can send them no more.

@@ -54,7 +54,7 @@ She still has to do something about Nia and Uma, who will buy the last two lamb 
 
 Any person in a room can type `say TEXT`, between games or during one. Everyone there hears one line, such as `ann says: Good luck, Bob!` The text may be in any language, but can't have control characters, and a line has 256 bytes at most. Talking isn't a move, and bots neither talk nor listen.
 
-So that a flood can't get a slow reader cut off, a room takes 12,000 bytes of talk at once, which is about 45 of the longest lines, and then 500 a second. Each person has another 50 a second that nobody else can use up. Talk beyond that is refused.
+So that a flood can't get a slow reader cut off, a room takes 6,000 bytes of talk at once, which is 22 of the longest lines, and then 200 a second. Each person has another 30 a second that nobody else can use up. Talk beyond that is refused.
 
 ## Bots
 

@@ -29,8 +29,8 @@ const join_pace = BucketLimit { n: 1, per: 1s, burst: 4 * max_players }
 
 // Talk is limited for the same reason, in bytes as they're heard. It has about what a slow link can
 // carry on top of those joins. Most is shared, but each member has a little that nobody can use up.
-const room_talk_pace = BucketLimit { n: 500, per: 1s, burst: 12_000 }
-const own_talk_pace = BucketLimit { n: 50, per: 1s, burst: 300 }
+const room_talk_pace = BucketLimit { n: 200, per: 1s, burst: 6000 }
+const own_talk_pace = BucketLimit { n: 30, per: 1s, burst: 300 }
 
 pub type ClientId = Int
 

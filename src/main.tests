@@ -1299,18 +1299,18 @@ test "a flood of talk can't get a player cut off, or cost them their turn" with 
   })
 }
 
-test "a room takes 12,000 bytes of talk at once, and then 500 a second" with scenarios {
+test "a room takes 6,000 bytes of talk at once, and then 200 a second" with scenarios {
   line = "say {"x".repeat(239)}\n"
   heard = "ann says: {"x".repeat(239)}\n"
   expect heard.size == 250
   with_server(() => {
     gather("tea", ["ann", "bob"])
     gather("cake", ["cy", "di"])
-    expect send("ann", line.repeat(50)) == heard.repeat(48) + too_much_talk.repeat(2)
-    wait(900ms)
+    expect send("ann", line.repeat(26)) == heard.repeat(24) + too_much_talk.repeat(2)
+    wait(2400ms)
     expect send("ann", line.repeat(3)) == heard.repeat(2) + too_much_talk
-    expect send("cy", line.repeat(48)).count("cy says: ") == 48
-    expect receive("bob") == heard.repeat(50)
+    expect send("cy", line.repeat(24)).count("cy says: ") == 24
+    expect receive("bob") == heard.repeat(26)
     expect send("ann", "say\nsay \u{1b}\n") == no_text + unshowable
   })
 }
@@ -1321,7 +1321,7 @@ test "nobody can be shouted down, even with the longest name and line" with scen
   with_server(() => {
     gather("tea", [name, "eve"])
     for _ in 0..3 {
-      wait(6s)
+      wait(10s)
       expect (flood("eve", 100) + send("eve", "say x\n".repeat(100))).ends_with(too_much_talk)
       expect send(name, longest_say.repeat(2)).ends_with(heard + too_much_talk)
       expect receive("eve") == heard
@@ -1361,6 +1361,28 @@ test "joining again gains no talk" with scenarios {
   with_server(() => {
     gather("tea", ["ann"])
     _ = send("eve", "join tea eve\n{longest_say.repeat(5)}leave\n".repeat(20))
-    expect receive("ann").count("eve says: ") == 12_000 / 263
+    expect receive("ann").count("eve says: ") == 6000 / 263
+  })
+}
+
+// A join costs its room the most, about 1,670 bytes, when each leaver has a full board sent.
+test "talk fits on a slow link even with four strangers who start games together" with scenarios {
+  strangers = List.filled_by(4, i => "abcdefghijk{i}")
+  with_server(() => {
+    gather("tea", ["ann"])
+    wait(1s)
+    since = checkpoint()
+    var received = 0
+    for round in 0..40 {
+      if round >= 5 { wait(3700ms) }  // The first 20 joins are used up, so they wait for four more.
+      for lines in ["join tea NAME\n", "start\n{longest_say.repeat(8)}leave\n"] {
+        _ = tasks.map(strangers, name => send(name, lines.replace("NAME", name)))
+      }
+
+      reply = write_bytes("ann", "", 1s)
+      received += reply.bytes().size
+      elapsed_ms = checkpoint().at - since.at
+      expect received <= 40_000 + 2 * elapsed_ms and not reply.is_closed()
+    }
   })
 }

@@ -39,11 +39,11 @@ fn flood(port: net.Port, room: Int) {
     said += count_talk_before(edit eve, "No: There's no game yet.")
   }
 
-  limit = 12_000 + 550 * (Clock.monotonic() - began).ms() / 1000
+  limit = 6000 + 230 * (Clock.monotonic() - began).ms() / 1000
   size = said * "eve says: {text}\n".size
-  if size < 11_000 or size > limit + 1 { panic("{size} bytes were said, and the limit is {limit}") }
+  if size < 5700 or size > limit + 1 { panic("{size} bytes were said, and the limit is {limit}") }
 
-  _ = tasks.sleep(500ms)  // Ann saves up enough for her line, however fast the flood was.
+  _ = tasks.sleep(1s)  // Ann saves up enough for her line, however fast the flood was.
   ann.send("say Hush\n")
   heard = count_talk_before(edit ann, "ann says: Hush")
   if heard != said { panic("{said} lines were said, but {heard} were heard") }
