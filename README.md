@@ -95,7 +95,7 @@ A bot, in src/bot.stet and src/rehearsal.stet:
 
 Talk, in src/command.stet and src/hall.stet:
 
-- The text of a `say` is the rest of its line, byte for byte, without the spaces and tabs at its ends. It's accepted just when it's UTF-8, isn't empty and has no control character.
+- The text of a `say` is the rest of its line, byte for byte, without the spaces and tabs at its ends. The text itself is refused just when it's empty, isn't UTF-8 or has a control character.
 - Saying it sends nothing but that text under the speaker's name, and sends it to nobody outside their room.
 - It changes no game, and no turn's time.
 
