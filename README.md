@@ -67,25 +67,29 @@ A bot plays under the same rules as you, sees only its own board, and moves 1 to
 The market:
 
 - Every customer stands in exactly one place in one queue, or has been served exactly once.
-- A waiting child always stands right behind their parent. The market only refuses a swap or a saved place if it would separate them, or names a place or a customer that isn't available. Two waiting friends are only refused an invitation if the guest is a parent or a child, the host is a parent, or the guest already stands there.
+- A waiting child always stands right behind their parent.
+- A swap or a saved place is only refused if it would separate a parent and child, or names a place or a customer that isn't available.
+- An invitation between two waiting friends is only refused if the guest is a parent or a child, the friend ahead is a parent, or the guest already stands there.
 - A swap trades the tails, a stool goes where it was asked for, and a guest ends up right behind their friend. A cart serves its front place. Everyone else stays in order, stools included.
 - Each customer buys their most preferred dumpling that's left at the cart they reach, and its stock falls by just what's sold.
 
 A turn:
 
-- A move is accepted just when it's that seat's turn, the card is in that hand and the market allows it, so that player can always discard. It costs that one card, and hands stay at three. A refused move changes nothing in the game.
+- Your move is accepted just when it's your turn, you hold the card and the market allows it. So on your turn you can always discard. A refused move changes nothing in the game.
+- A move costs you that one card. It's proved that no other card changes, and that hands stay at three. That you give the card up and draw a new one is only tested.
 - The market changes by just the card's move, one service at cart A and then one at cart B. A stool belongs to the player who saved it. The turn's report has that move and those visits.
 - A player gains 3 or 1 for each of their relatives who gets a first or second choice in those visits, and nothing else. The report has the same points.
 - Each day, every player has four relatives in that day's crowd, who are nobody else's and don't change until the next day.
-- A day ends just when neither cart has anything that a waiting customer likes. Every discard shortens the queues or ends the day, and no turn adds to their total length within a day. So silent players can't keep one going for good, even with bots at their table.
-- Turns go around the table, skipping just those who have left, and each seat opens one day. The game ends after the last day, or when only one player remains. The winners are the best scorers among those who stayed.
+- A day ends just when neither cart has anything that a waiting customer likes.
+- A day can't go on for good while someone keeps discarding. Every discard shortens the queues or ends the day, and no turn adds to their total length within a day.
+- Turns go around the table, skipping just those who have left, and each player opens one day, unless they've left. The game ends after the last day, or when only one player remains. The winners are the best scorers among those who stayed.
 
-A player's view has the real stock, queues, scores, day and turn, and their own cards, relatives and guests.
+Your view, which is what your board is drawn from, has the real stock, queues, scores, day and turn, and your own cards, relatives and stools' guests.
 
-Secrets, in src/secrets.stet. None of these depends on the rivals' cards, their relatives or their stools' guests, or on the cards and days to come:
+Secrets, in src/secrets.stet. None of these depends on your rivals' cards, their relatives or their stools' guests, or on the cards and days to come:
 
-- The view that a player's board is drawn from.
-- Whether a player's move is refused, and why.
+- Your view.
+- Whether your move is refused, and why.
 - The report of a turn, beyond what the rules reveal: the move, without its stool's guest, who comes up to each cart and whose relatives they are, and at the end of a day, everyone's relatives.
 
 A bot, in src/bot.stet and src/rehearsal.stet:
@@ -96,19 +100,25 @@ A bot, in src/bot.stet and src/rehearsal.stet:
 Talk, in src/command.stet and src/hall.stet:
 
 - The text of a `say` is the rest of its line, byte for byte, without the spaces and tabs at its ends. The text itself is refused just when it's empty, isn't UTF-8 or has a control character.
-- Saying it sends nothing but that text under the speaker's name, and sends it to nobody outside their room.
-- It changes no game, and no turn's time.
+- What you say is heard only in your room, as you typed it and under your name. It's proved that just that line is handed over for sending, and only for those on your room's list. Sending it and keeping that list right are only tested.
+- Talking changes no game, and no turn's time.
 
 ### Where the proofs stop
 
-They're about calls that return. A turn is proved not to panic, apart from two checks that are left to run time: that a score doesn't overflow, and that nobody is lined up twice in a deal. A panic in the rooms, the board, the wording or a bot's choice isn't ruled out. A panic in a command undoes it and ends that one connection. One in a bot's turn is undone and logged, and after 3 minutes the bot discards, like any player who's out of time.
+The proofs don't cover the way between the game and the players. These are only tested, partly by whole random games on a simulated network:
 
-For a game, they end at the values that `Game` hands out: a view, a refusal and a turn's report. That a connection plays its own seat, and is sent those values in words and nothing else, is only tested, over whole random games on a simulated network.
+- That your line is read and understood correctly, and acts for your own seat.
+- That you're sent your own board and messages, correctly worded, and nothing else. Likewise, that a bot is handed its own view.
+- That each room's list of people stays right as they join, leave or lose their connection.
 
-They say nothing of timing, or of what a player can infer from a deal. The six who start ahead of the crossing are known to be strangers, for one. That the deck is shuffled, and that a customer's place, name and tastes don't give away their family, is only tested. Each game is dealt from a 63-bit seed by a generator that isn't cryptographic, and anyone who knows `--seed` knows every secret.
+These are only tested too:
 
-The rest is only tested too: that the crossing comes after place 3, a deal's stock, tastes and layout, that a family is a parent, a child and two others, parsing, wording, that a board fits in 80 columns, rooms, that strangers can't flood a player, hanging up on other protocols, disconnections, and the time limits on a turn, on silence and on a client who stops reading.
+- **The deal:** its stock, tastes and layout, that the crossing comes after place 3, and that a family is a parent, a child and two others. Also that the deck is shuffled, and that a customer's place, name and tastes don't give away their family.
+- **Time limits:** on a turn, on silence and on a client who stops reading. That includes discarding for a silent player, so that they can't hold up a game.
+- **Connections:** that strangers can't flood a player, that other protocols are hung up on, and that a board fits in 80 columns.
+- **Talk:** that everyone in the room hears it, once and in the same order. Also the words and order of its refusals, whose hour of silence it restarts, and the limit on talk.
+- **Bots:** that one always comes up with a move, on time and the best by its rule, and that the same printed board gives the same move. Also seating and dismissing, that a room and its game end with their last person, and that people are answered within a second while 100 rooms of four bots play.
 
-For talk, these are only tested: that `say` is recognized and its refusals' words and order, that everyone in the room does hear it, once and in the same order, that a connection is sent its own messages, whose hour of silence it restarts, and the limit on talk.
+The proofs about secrets say nothing of timing, or of what a player can infer from a deal. The six who start ahead of the crossing are known to be strangers, for one. Each game is dealt from a 63-bit seed by a generator that isn't cryptographic. With `--seed`, any player can learn every secret by playing the same game in another room.
 
-For bots, these are only tested: that one always comes up with a move, and the best by its rule, that the same printed board gives the same move, that it's handed its own seat's view, when it moves, seating and dismissing, that a room and its game end with their last person, and that people are answered within a second while 100 rooms of four bots play.
+A proved rule holds unless the code panics, which means that it stops on an internal error. A turn is proved not to panic, except in adding up scores and in lining up a new day's crowd. A panic in the rooms, the board, the wording or a bot's choice isn't ruled out. One in a command undoes it and ends that one connection. One in a bot's turn is undone and logged, and after 3 minutes the bot discards, like any player who's out of time.
