@@ -1386,3 +1386,114 @@ test "talk fits on a slow link even with four strangers who start games together
     }
   })
 }
+
+const warning = "You have 20 seconds. For the full 3 minutes, type: look\n"
+
+// Expects to hear nothing for `limit` after `since_ms`, and then within a second that someone is
+// out of time. Returns that report, and what follows it.
+fn await_timeout(connection: Str, since_ms: Int, limit: Duration) -> Text {
+  text = write_bytes(connection, "", 4m).bytes().utf8_lossy()
+  waited = Duration.from_ms(checkpoint().at - 100 - since_ms)
+  expect limit <= waited <= limit + 1s and text.contains(" is out of time.\n")
+  text
+}
+
+// Ann runs out of time on her first turn, and Bob takes two minutes over his. Returns when her
+// second turn began.
+fn ann_walks_away() -> Int {
+  gather("tea", ["ann", "bob"])
+  started_ms = checkpoint().at
+  _ = send("ann", "start\n")
+  _ = receive("bob")
+  for heard in [await_timeout("ann", started_ms, 3m), receive("bob")] {
+    expect heard.starts_with("\nann is out of time.\nann discards a swap.\n")
+    expect not heard.contains(warning)
+  }
+
+  wait(2m)
+  bob_discards("swap", "Your turn.\n{warning}")
+}
+
+// Expects that Ann's board then ends like this, and returns when her turn began.
+fn bob_discards(card: Str, anns_ending: Str) -> Int {
+  began_ms = checkpoint().at
+  reply = send("bob", "discard {card}\n")
+  expect reply.contains("\nbob discards a {card}.\n") and reply.ends_with("Waiting for ann.\n")
+  expect receive("ann").ends_with(anns_ending)
+  began_ms
+}
+
+test "a player who has run out of time is warned, and has 20 seconds" with scenarios {
+  with_server(() => {
+    began_ms = ann_walks_away()
+    for heard in [await_timeout("ann", began_ms, 20s), receive("bob")] {
+      expect heard.starts_with("\nann is out of time.\nann discards a save.\n")
+    }
+  })
+}
+
+test "a look gives back the 3 minutes, until they run out again" with scenarios {
+  with_server(() => {
+    second_ms = ann_walks_away()
+    wait(10s)
+    expect send("ann", "look\n").ends_with("Your turn.\n")
+    _ = await_timeout("ann", second_ms, 3m)
+    third_ms = bob_discards("save", "Your turn.\n{warning}")
+    _ = await_timeout("ann", third_ms, 20s)
+  })
+}
+
+test "talk, help and a refused move don't bring a player back" with scenarios {
+  with_server(() => {
+    began_ms = ann_walks_away()
+    wait(10s)
+    replies = send("ann", "say Back!\nhelp\ndiscard lamb\ninvite hana hana\nrules\nstart\n\n")
+    expect replies.count("No: ") == 3
+    _ = await_timeout("ann", began_ms, 20s)
+  })
+}
+
+test "a move that's accepted brings a player back" with scenarios {
+  with_server(() => {
+    _ = ann_walks_away()
+    wait(10s)
+    expect send("ann", "discard save\n").starts_with("\nann discards a save.\n")
+    third_ms = bob_discards("save", "Your turn.\n")
+    _ = await_timeout("ann", third_ms, 3m)
+  })
+}
+
+test "a game with a silent player takes under 7 minutes, and the next starts afresh"
+    with scenarios {
+  with_server(() => {
+    ann_with_bots(["kit"])
+    first_ms = checkpoint().at
+    heard = sit_out_game("ann", "start\n")
+    expect Duration.from_ms(checkpoint().at - first_ms) < 7m
+    expect heard.count("ann is out of time.") == 9 and heard.count(warning) == 8
+    expect heard.contains("Game over. Scores: ann 0, kit 13. kit wins!\n")
+
+    second_ms = checkpoint().at
+    expect send("ann", "start\n").ends_with("Your turn.\n")
+    _ = await_timeout("ann", second_ms, 3m)
+  })
+}
+
+test "an away player's time starts again if someone leaves" with scenarios {
+  (line, limit) = each(("", 20s), ("look\n", 3m))
+  with_server(() => {
+    gather("tea", ["ann", "bob", "cy"])
+    _ = send("ann", "start\n")
+    wait(181s)
+    _ = send("bob", "discard swap\n")
+    _ = send("cy", "discard swap\n")
+    expect receive("ann").ends_with("Your turn.\n{warning}")
+    wait(15s)
+    _ = send("ann", line)
+
+    left_ms = checkpoint().at
+    _ = send("cy", "leave\n")
+    expect receive("ann").ends_with(if line == "" { warning } else { "Your turn.\n" })
+    _ = await_timeout("ann", left_ms, limit)
+  })
+}
