@@ -644,7 +644,13 @@ test "without a seed, no game gives away another's deal" with scenarios {
 }
 
 // A game that's played beside the server's, to work out all that each player should be sent.
-type Mirror { game: Game, players: List<Text>, present: List<Seat>, reported_ms: Int = 0 }
+type Mirror {
+  game: Game,
+  players: List<Text>,
+  present: List<Seat>,
+  away: List<Seat> = [],
+  reported_ms: Int = 0,
+}
 
 // Expects that everyone still here gets the news, and then their own board or the ending, and that
 // nobody else gets anything. `reply` is what the seat that caused it has read so far.
@@ -669,7 +675,19 @@ fn Mirror.expect_report(edit self, news: Str, cause: Seat, reply: Str) {
 
 fn Mirror.time_on_turn(self) -> Duration { Duration.from_ms(checkpoint().at - @reported_ms) }
 
-fn Mirror.board_for(self, seat: Seat) -> Text { board.draw(@game.view(seat), @players) + "\n" }
+fn Mirror.time_limit(self, seat: Seat) -> Duration {
+  if @away.has(seat) { 20s } else { 3m }
+}
+
+fn Mirror.board_for(self, seat: Seat) -> Text {
+  drawn = board.draw(@game.view(seat), @players) + "\n"
+  if @away.has(seat) and drawn.ends_with("Your turn.\n") { drawn + warning } else { drawn }
+}
+
+fn Mirror.look(edit self, seat: Seat) {
+  @away.retain(other => other != seat)
+  expect send(@players[seat], "look\n") == @board_for(seat)
+}
 
 fn Mirror.try_move(edit self, seat: Seat, line: Str) {
   :play(move) = command.parse(line) else panic("not a move: {line}")
@@ -680,6 +698,7 @@ fn Mirror.try_move(edit self, seat: Seat, line: Str) {
     return
   }
 
+  @away.retain(other => other != seat)
   @expect_report(story.of_turn(turn, @players), seat, reply)
 }
 
@@ -697,9 +716,10 @@ fn Mirror.say(self, speaker: Seat, text: Str) {
 fn Mirror.time_out(edit self, seat: Seat) {
   // These waits can add up to an hour, so the onlooker sends a blank line to keep their place.
   expect send("onlooker", "\n") == ""
-  wait(181s - @time_on_turn())
+  reply = await_timeout(@players[seat], @reported_ms - 100, @time_limit(seat))
+  @away.push_unique(seat)
   turn = @game.play(seat, :discard(@game.view(seat).hand[0]))
-  @expect_report("{@players[seat]} is out of time.\n{story.of_turn(turn, @players)}", seat, "")
+  @expect_report("{@players[seat]} is out of time.\n{story.of_turn(turn, @players)}", seat, reply)
 }
 
 fn Mirror.leave(edit self, seat: Seat, hangs_up: Bool) {
@@ -744,10 +764,12 @@ fn play_mirrored(seed: Int, players: [Text], edit rng: Rng) -> List<Text> {
   while mirror.game.turn is some(seat) {
     anyone = mirror.present[rng.below(mirror.present.size)]
     match rng.below(43) {
-      _ if mirror.time_on_turn() > 2m => mirror.time_out(seat)
+      // No other step takes as long as this.
+      _ if mirror.time_limit(seat) - mirror.time_on_turn() < 8s => mirror.time_out(seat)
+      _ if mirror.away.has(seat) and rng.below(4) == 0 => mirror.time_out(seat)
       0 => mirror.leave(anyone, hangs_up: rng.below(2) == 0)
       1..=3 => mirror.time_out(seat)
-      4..=7 => expect send(players[anyone], "look\n") == mirror.board_for(anyone)
+      4..=7 => mirror.look(anyone)
       8..=12 => mirror.try_move(anyone, random_move(mirror.game.view(anyone), edit rng))
       13..=15 => mirror.say(anyone, random_move(mirror.game.view(anyone), edit rng))
       else => mirror.try_move(seat, random_move(mirror.game.view(seat), edit rng))
@@ -1495,5 +1517,44 @@ test "an away player's time starts again if someone leaves" with scenarios {
     _ = send("cy", "leave\n")
     expect receive("ann").ends_with(if line == "" { warning } else { "Your turn.\n" })
     _ = await_timeout("ann", left_ms, limit)
+  })
+}
+
+// The line that discards the first card on a board.
+fn first_discard(board_text: Str) -> Text {
+  cards = board_text.cut_text("Your cards: ").1 else panic("no cards")
+  "discard {cards.cut(',').0}\n"
+}
+
+test "silent players cost one full turn and then 20 seconds each, and the rest keep 3 minutes" (
+  seed: Int,
+  player_count: PlayerCount,
+  is_silent: [Bool; 5],
+) with scenarios {
+  scenarios.run(main, settings: ["--listen", "127.0.0.1:8090", "--seed={seed}"], () => {
+    players = List.filled_by(player_count, seat => "p{seat}")
+    gather("tea", players)
+    var heard =
+      tasks.map(players, player => send(player, if player == "p0" { "start\n" } else { "" }))
+    var has_had_turn = List.filled(player_count, false)
+    while heard.find_where(text => text.contains("\nYour turn.\n")) is some(seat) {
+      began_ms = checkpoint().at - 100
+      if is_silent[seat] {
+        limit = if has_had_turn[seat] { 20s } else { 3m }
+        heard = tasks.map(players, player => await_timeout(player, began_ms, limit))
+      } else {
+        wait(179s)
+        line = first_discard(heard[seat])
+        heard = tasks.map(
+          players,
+          player => send(player, if player == players[seat] { line } else { "" }),
+        )
+        expect heard.all(text => text.starts_with("\n{players[seat]} discards "))
+      }
+
+      has_had_turn[seat] = true
+    }
+
+    expect heard.all(text => text.contains("Game over."))
   })
 }
