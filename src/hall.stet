@@ -11,6 +11,8 @@ import ./game { Game, Move, Seat }
 import ./story
 
 const turn_time = 3m
+const away_turn_time = 20s
+const away_warning = "You have 20 seconds. For the full 3 minutes, type: look"
 
 // A bot has to move 1 to 3 seconds into its turn. These leave a margin at both ends, and most of it
 // for a busy server.
@@ -44,7 +46,12 @@ type Member { client: ClientId?, name: Label, talk: Bucket }  // A bot has no cl
 type Room { members: List<Member> = [], sitting: Sitting? = none, joins: Bucket, talk: Bucket }
 
 // A game in progress. `players` has the name in each seat, including those who have left.
-type Sitting { game: Game, players: List<Text>, shown_at: MonotonicTime }
+type Sitting {
+  game: Game,
+  players: List<Text>,
+  shown_at: MonotonicTime,
+  away: Set<Seat> = Set(),  // The people who have run out of time, and not moved or looked since.
+}
 
 // Why a command was refused, in words for the player who sent it.
 pub data Refused { reason: Text }
@@ -145,7 +152,11 @@ fn Sitting.seat_of(self, name: Text) -> Seat {
   @players.find(name) else panic("nobody joins a room during its game")
 }
 
-fn Sitting.board_for(self, name: Text) -> Text { board.draw(@game.view(@seat_of(name)), @players) }
+fn Sitting.board_for(self, name: Text) -> Text {
+  seat = @seat_of(name)
+  drawn = board.draw(@game.view(seat), @players)
+  if @game.turn == seat and @away.has(seat) { "{drawn}\n{away_warning}" } else { drawn }
+}
 
 fn Room.refuse_during_game(self) fails Refused {
   if @sitting is not none {
@@ -296,9 +307,11 @@ pub fn Hall.start(edit self, edit tx: Tx, id: ClientId) fails Refused {
 const no_game = Refused { reason: "There's no game yet. Type: start" }
 
 pub fn Hall.look(edit self, edit tx: Tx, id: ClientId) fails Refused {
-  room = @rooms.at(@room_of(id))
-  sitting = room.sitting else fail no_game
-  @tell(edit tx, id, sitting.board_for(room.name_of(id)))
+  edit room = @rooms.at_to_edit(@room_of(id))
+  name = room.name_of(id)
+  edit sitting = room.sitting else fail no_game
+  sitting.away.swap_remove(sitting.seat_of(name))
+  @tell(edit tx, id, sitting.board_for(name))
 }
 
 pub fn Hall.play(edit self, edit tx: Tx, id: ClientId, move: Move) fails Refused {
@@ -306,14 +319,19 @@ pub fn Hall.play(edit self, edit tx: Tx, id: ClientId, move: Move) fails Refused
   edit room = @rooms.at_to_edit(room_name)
   name = room.name_of(id)
   edit sitting = room.sitting else fail no_game
-  turn = sitting.game.play(sitting.seat_of(name), move) catch refusal {
+  seat = sitting.seat_of(name)
+  turn = sitting.game.play(seat, move) catch refusal {
     fail Refused { reason: story.of_refusal(refusal) }
   }
 
+  sitting.away.swap_remove(seat)
   @report(edit tx, room_name, story.of_turn(turn, sitting.players))
 }
 
-fn Sitting.is_overdue(self, now: MonotonicTime) -> Bool { now - @shown_at >= turn_time }
+fn Sitting.is_overdue(self, now: MonotonicTime) -> Bool {
+  is_away = @game.turn is some(seat) and @away.has(seat)
+  now - @shown_at >= if is_away { away_turn_time } else { turn_time }
+}
 
 pub fn Hall.overdue_rooms(self, now: MonotonicTime) -> List<Text> {
   @rooms.keys_where((_, room) => room.sitting is some(sitting) and sitting.is_overdue(now))
@@ -328,7 +346,12 @@ pub fn Hall.hurry(edit self, edit tx: Tx, room_name: Str) {
   seat = sitting.game.turn else panic("a sitting ends with its game")
   card = sitting.game.view(seat).hand[0]
   turn = sitting.game.play(seat, :discard(card)) catch _ { panic("a discard is always allowed") }
-  news = "{sitting.players[seat]} is out of time.\n{story.of_turn(turn, sitting.players)}"
+  name = sitting.players[seat]
+  if room.members.any(member => member.name == name and not member.is_bot()) {
+    sitting.away.add(seat)
+  }
+
+  news = "{name} is out of time.\n{story.of_turn(turn, sitting.players)}"
   @report(edit tx, room_name, news)
 }
 

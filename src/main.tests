@@ -1411,12 +1411,16 @@ test "talk fits on a slow link even with four strangers who start games together
 
 const warning = "You have 20 seconds. For the full 3 minutes, type: look\n"
 
+// A read ends 100 to 160 ms after its reply, so it only tells the time to within this.
+const reading_error = 60ms
+
 // Expects to hear nothing for `limit` after `since_ms`, and then within a second that someone is
 // out of time. Returns that report, and what follows it.
 fn await_timeout(connection: Str, since_ms: Int, limit: Duration) -> Text {
   text = write_bytes(connection, "", 4m).bytes().utf8_lossy()
   waited = Duration.from_ms(checkpoint().at - 100 - since_ms)
-  expect limit <= waited <= limit + 1s and text.contains(" is out of time.\n")
+  expect limit - reading_error <= waited <= limit + 1s + reading_error
+  expect text.contains(" is out of time.\n")
   text
 }
 
