@@ -1562,3 +1562,65 @@ test "silent players cost one full turn and then 20 seconds each, and the rest k
     expect heard.all(text => text.contains("Game over."))
   })
 }
+
+const just_made = "No: You've just made that move. Try again in a few seconds.\n"
+
+// Plays until Bob's move will end day 1. He opens day 2, so the turn after that is his too.
+fn with_bob_to_end_day(scenario: fn()) {
+  scenarios.run(main, settings: ["--listen", "127.0.0.1:8090", "--seed", "3"], () => {
+    _ = start_game()
+    for turn, card in ["invite", "invite", "save", "save", "swap", "save", "save"] {
+      (mover, other) = if turn % 2 == 0 { ("ann", "bob") } else { ("bob", "ann") }
+      expect send(mover, "discard {card}\n").starts_with("\n{mover} discards ")
+      _ = receive(other)
+    }
+
+    scenario()
+  })
+}
+
+test "a move that's sent twice at a day's end is played once" with scenarios {
+  with_bob_to_end_day(() => {
+    to_bob = send("bob", "discard invite\nDISCARD  invite\n")
+    to_ann = receive("ann")
+    expect to_ann.count("bob discards an invite.") == 1 and not to_ann.contains("No: ")
+    expect to_ann.contains("Day 1 is over, and the carts pack up.")
+    expect to_bob.count("bob discards an invite.") == 1 and to_bob.ends_with(just_made)
+
+    shown = send("bob", "look\n")
+    expect shown.starts_with("Day 2 of 2. Scores: ann 2, bob 4\n")
+    expect shown.lines()[3][4..].starts_with("Fen ")
+    expect shown.ends_with("Your cards: invite, swap, swap.\nYour turn.\n")
+    wait(3s)
+    expect send("bob", "discard invite\n")
+      .starts_with("\nbob discards an invite.\n  Cart A: Fen buys pork.")
+  })
+}
+
+test "a repeat is refused for 2 seconds, which a refusal doesn't extend" with scenarios {
+  with_bob_to_end_day(() => {
+    moved_ms = checkpoint().at
+    _ = send("bob", "discard invite\n")
+    wait(Duration.from_ms(moved_ms + 1950 - checkpoint().at))
+    expect send("bob", "discard invite\n") == just_made
+    expect send("bob", "discard invite\n").starts_with("\nbob discards an invite.\n")
+  })
+}
+
+test "two different moves that are sent together are both played" with scenarios {
+  with_bob_to_end_day(() => {
+    heard = send("bob", "discard invite\ndiscard swap\n")
+    expect heard.starts_with("\nbob discards an invite.\n")
+    expect heard.contains("\nbob discards a swap.\n  Cart A: Fen buys pork.")
+  })
+}
+
+test "within a day, a repeat is out of turn, and the next player may make that move"
+    with scenarios {
+  with_server(() => {
+    _ = start_game()
+    heard = send("ann", "discard swap\ndiscard swap\n")
+    expect heard.count("ann discards a swap.") == 1 and heard.ends_with("No: It isn't your turn.\n")
+    expect send("bob", "discard swap\n").contains("\nbob discards a swap.\n")
+  })
+}
