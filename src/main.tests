@@ -6,7 +6,7 @@ import ./board
 import ./bot
 import ./command { Command }
 import ./deal { PlayerCount }
-import ./game { Card, Game, Seat, View }
+import ./game { Card, Game, Move, Seat, Turn, View }
 import ./market { Side }
 import ./story
 
@@ -650,7 +650,11 @@ type Mirror {
   present: List<Seat>,
   away: List<Seat> = [],
   reported_ms: Int = 0,
+  last_move: (Seat, Move)? = none,  // This is none unless a person typed it.
+  last_move_ms: Int = 0,
 }
+
+data ExpectedRefusal { reply: Text }
 
 // Expects that everyone still here gets the news, and then their own board or the ending, and that
 // nobody else gets anything. `reply` is what the seat that caused it has read so far.
@@ -689,17 +693,42 @@ fn Mirror.look(edit self, seat: Seat) {
   expect send(@players[seat], "look\n") == @board_for(seat)
 }
 
+fn parse_move(line: Str) -> Move {
+  request = command.parse(line) catch _ { panic("not a command: {line}") }
+  :play(move) = request else panic("not a move: {line}")
+  move
+}
+
+fn Mirror.time_since_move(self) -> Duration { Duration.from_ms(checkpoint().at - @last_move_ms) }
+
+// Plays a line that a person is about to send.
+fn Mirror.play_line(edit self, seat: Seat, line: Str) -> Turn fails ExpectedRefusal {
+  move = parse_move(line)
+  if 1990ms < @time_since_move() < 2010ms { wait(20ms) }  // A line takes a moment to arrive.
+  var after = copy @game
+  turn = after.play(seat, move) catch refusal {
+    fail ExpectedRefusal { reply: "No: {story.of_refusal(refusal)}\n" }
+  }
+
+  if @last_move == (seat, move) and @time_since_move() < 2s {
+    fail ExpectedRefusal { reply: just_made }
+  }
+
+  @game = after
+  @last_move = (seat, move)
+  @last_move_ms = checkpoint().at
+  @away.retain(other => other != seat)
+  turn
+}
+
 fn Mirror.try_move(edit self, seat: Seat, line: Str) {
-  :play(move) = command.parse(line) else panic("not a move: {line}")
-  reply = send(@players[seat], "{line}\n")
-  turn = @game.play(seat, move) catch refusal {
-    expect reply == "No: {story.of_refusal(refusal)}\n"
+  turn = @play_line(seat, line) catch refusal {
+    expect send(@players[seat], "{line}\n") == refusal.reply
     expect @players.all(player => receive(player) == "")
     return
   }
 
-  @away.retain(other => other != seat)
-  @expect_report(story.of_turn(turn, @players), seat, reply)
+  @expect_report(story.of_turn(turn, @players), seat, send(@players[seat], "{line}\n"))
 }
 
 // The mirror's game and time don't change, so the server's mustn't either.
@@ -718,6 +747,7 @@ fn Mirror.time_out(edit self, seat: Seat) {
   expect send("onlooker", "\n") == ""
   reply = await_timeout(@players[seat], @reported_ms - 100, @time_limit(seat))
   @away.push_unique(seat)
+  @last_move = none
   turn = @game.play(seat, :discard(@game.view(seat).hand[0]))
   @expect_report("{@players[seat]} is out of time.\n{story.of_turn(turn, @players)}", seat, reply)
 }
@@ -1102,6 +1132,7 @@ test "in any seats, bots play from their own views, and people are told no more 
     for seat in mirror.people() { _ = receive(players[seat]) }
     mirror.expect_promptly("p0 starts the game. To learn it, type: rules", 0, "start\n")
 
+    var played_lines = List.filled(player_count, Text("swap"))
     while mirror.game.turn is some(seat) {
       if rng.below(30) == 0 {
         leaver = mirror.people()[rng.below(mirror.people().size)]
@@ -1113,11 +1144,24 @@ test "in any seats, bots play from their own views, and people are told no more 
         mirror.expect_promptly("{players[leaver]} leaves. {here}", leaver, "")
       } else if is_bot(players[seat]) {
         turn = mirror.game.play(seat, bot.choose(mirror.game.view(seat)))
+        mirror.last_move = none
         mirror.expect_promptly(story.of_turn(turn, players), none, "")
       } else {
-        line = random_move(mirror.game.view(seat), edit rng)
-        :play(move) = command.parse(line) else panic("not a move: {line}")
-        turn = mirror.game.play(seat, move) catch _ { continue }
+        // A person often tries their own last move again, sooner or later.
+        is_again = rng.below(2) == 0
+        line = if is_again {
+          copy played_lines[seat]
+        } else {
+          random_move(mirror.game.view(seat), edit rng)
+        }
+
+        if rng.below(4) == 0 { wait(1s) }
+        turn = mirror.play_line(seat, line) catch refusal {
+          if is_again { expect send(players[seat], "{line}\n") == refusal.reply }
+          continue
+        }
+
+        played_lines[seat] = line
         mirror.expect_promptly(story.of_turn(turn, players), seat, "{line}\n")
       }
     }
@@ -1622,5 +1666,30 @@ test "within a day, a repeat is out of turn, and the next player may make that m
     heard = send("ann", "discard swap\ndiscard swap\n")
     expect heard.count("ann discards a swap.") == 1 and heard.ends_with("No: It isn't your turn.\n")
     expect send("bob", "discard swap\n").contains("\nbob discards a swap.\n")
+  })
+}
+
+test "any move that's sent twice in one go is played once, however it's spelled" (
+  seed: Int,
+  player_count: PlayerCount,
+) with scenarios {
+  scenarios.run(main, settings: ["--listen", "127.0.0.1:8090", "--seed={seed}"], () => {
+    var rng = random.stream(seed, 1), played = Game(seed, player_count)
+    players = List.filled_by(player_count, seat => "p{seat}")
+    gather("tea", players)
+    _ = tasks.map(players, player => send(player, if player == "p0" { "start\n" } else { "" }))
+    while played.turn is some(seat) {
+      line = random_move(played.view(seat), edit rng)
+      turn = played.play(seat, parse_move(line)) catch _ { continue }
+      again = if rng.below(2) == 0 { line } else { " {line.upper_ascii().replace(" ", "\t ")} \r" }
+      for player in [players[seat]] + players.filter(other => other != players[seat]) {
+        is_mover = player == players[seat]
+        heard = send(player, if is_mover { "{line}\n{again}\n" } else { "" })
+        expect heard.starts_with("\n{story.of_turn(turn, players)}\n\n")
+        expect heard.count("\n{players[seat]} ") == 1 and heard.count("No: ") == Int(is_mover)
+      }
+
+      wait(2s)
+    }
   })
 }
