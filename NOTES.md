@@ -21,6 +21,7 @@
 15. What I say is heard only in my room, as I typed it and under my name.
 16. Talking changes nothing in a game: it costs no card and no turn, and neither shortens nor lengthens anyone's time to move.
 17. A player who sends nothing all game costs the others one full turn's time, and 20 seconds for each turn after it. Anyone who hasn't run out of time has the full 3 minutes.
+18. A move that I send twice in one go is played once.
 
 ## Other rules
 - A name, for a room or a player, is 1 to 12 letters or digits. Case is ignored everywhere, but what's said keeps its capitals.
@@ -51,6 +52,7 @@
 - A player who hasn't moved in 3 minutes, or in 20 seconds if they're away, is out of time and discards a card. That may come up to a second or so late. Either time starts again if someone leaves.
 - A person who has run out of time is away until they make a move that's accepted, or type `look`, on their own turn or another's. No other line brings them back. After `look`, a turn's 3 minutes count from the same moment as its 20 seconds did. An away player keeps their seat and can win. Nobody is away when a game starts, and a bot never is.
 - A board that tells an away player "Your turn." is followed by one line, for them alone: "You have 20 seconds. For the full 3 minutes, type: look".
+- If the game's last move was typed by me less than 2 seconds ago, the same move from me gets "No: You've just made that move. Try again in a few seconds." That's the same use or discard of the same card, with the same customers in the same order and the same place, however it's capitalized or spaced. Every other refusal comes first. Neither a refused repeat nor someone's leaving changes the 2 seconds. Bots' moves, and discards for running out of time, are never refused for this.
 - Leaving or losing the connection gives up the seat for good, and any chance of winning. The relatives stay in line. If only one player remains, and is a person, they win at once. If only bots remain, any game ends and the room closes, bots and all.
 - A board's line of scores that would pass 80 columns is broken after the last comma that fits, and goes on in the next line, indented by two spaces. Messages outside the board aren't broken.
 - Any person in a room may `say TEXT` at any time. Every person there, the speaker included, hears one line, "ann says: TEXT", with no board after it, and all hear the talk in the same order. It isn't kept for those who join later. Bots neither talk nor listen.

@@ -52,6 +52,8 @@ She still has to do something about Nia and Uma, who will buy the last two lamb 
 
 You have 3 minutes for a turn, and then a card is discarded for you. After that you're away, and have 20 seconds for each turn, until you make a move or type `look`. You keep your seat, and can still win.
 
+Whoever ends a day may also open the next. So that a move sent twice isn't played on a board that you haven't seen, you can't repeat the game's last move within 2 seconds of typing it.
+
 ## Talking
 
 Any person in a room can type `say TEXT`, between games or during one. Everyone there hears one line, such as `ann says: Good luck, Bob!` The text may be in any language, but can't have control characters, and a line has 256 bytes at most. Talking isn't a move, and bots neither talk nor listen.

@@ -7,12 +7,15 @@ import ./board
 import ./bot
 import ./command { Label, Remark }
 import ./deal { PlayerCount, max_players, min_players }
-import ./game { Game, Move, Seat }
+import ./game { Game, Move, Seat, Turn }
 import ./story
 
 const turn_time = 3m
 const away_turn_time = 20s
 const away_warning = "You have 20 seconds. For the full 3 minutes, type: look"
+
+// Whoever ends a day may open the next, so a move that's sent twice isn't always out of turn.
+const repeat_time = 2s
 
 // A bot has to move 1 to 3 seconds into its turn. These leave a margin at both ends, and most of it
 // for a busy server.
@@ -51,7 +54,10 @@ type Sitting {
   players: List<Text>,
   shown_at: MonotonicTime,
   away: Set<Seat> = Set(),  // The people who have run out of time, and not moved or looked since.
+  last_move: TypedMove? = none,  // This is none if the game's last move was a bot's or a timeout's.
 }
+
+type TypedMove { seat: Seat, move: Move, typed_at: MonotonicTime }
 
 // Why a command was refused, in words for the player who sent it.
 pub data Refused { reason: Text }
@@ -314,17 +320,29 @@ pub fn Hall.look(edit self, edit tx: Tx, id: ClientId) fails Refused {
   @tell(edit tx, id, sitting.board_for(name))
 }
 
+fn Sitting.is_repeat(self, seat: Seat, move: Move, now: MonotonicTime) -> Bool {
+  last = @last_move else return false
+  last.seat == seat and last.move == move and now - last.typed_at < repeat_time
+}
+
+fn Sitting.play_typed(edit self, seat: Seat, move: Move, now: MonotonicTime) -> Turn fails Refused {
+  // Every other refusal comes first.
+  if @is_repeat(seat, move, now) and game.refusal_of(@game, seat, move) is none {
+    fail Refused { reason: "You've just made that move. Try again in a few seconds." }
+  }
+
+  turn = @game.play(seat, move) catch refusal { fail Refused { reason: story.of_refusal(refusal) } }
+  @last_move = TypedMove { seat, move, typed_at: now }
+  @away.swap_remove(seat)
+  turn
+}
+
 pub fn Hall.play(edit self, edit tx: Tx, id: ClientId, move: Move) fails Refused {
   room_name = @room_of(id)
   edit room = @rooms.at_to_edit(room_name)
   name = room.name_of(id)
   edit sitting = room.sitting else fail no_game
-  seat = sitting.seat_of(name)
-  turn = sitting.game.play(seat, move) catch refusal {
-    fail Refused { reason: story.of_refusal(refusal) }
-  }
-
-  sitting.away.swap_remove(seat)
+  turn = sitting.play_typed(sitting.seat_of(name), move, Clock.monotonic())
   @report(edit tx, room_name, story.of_turn(turn, sitting.players))
 }
 
@@ -346,6 +364,7 @@ pub fn Hall.hurry(edit self, edit tx: Tx, room_name: Str) {
   seat = sitting.game.turn else panic("a sitting ends with its game")
   card = sitting.game.view(seat).hand[0]
   turn = sitting.game.play(seat, :discard(card)) catch _ { panic("a discard is always allowed") }
+  sitting.last_move = none
   name = sitting.players[seat]
   if room.members.any(member => member.name == name and not member.is_bot()) {
     sitting.away.add(seat)
@@ -376,6 +395,7 @@ fn Hall.play_bot(edit self, edit tx: Tx, room_name: Str) {
   seat = sitting.game.turn else panic("a sitting ends with its game")
   move = bot.choose(sitting.game.view(seat))
   turn = sitting.game.play(seat, move) catch _ { panic("a bot's move is always legal") }
+  sitting.last_move = none
   @report(edit tx, room_name, story.of_turn(turn, sitting.players))
 }
 
