@@ -1693,3 +1693,19 @@ test "any move that's sent twice in one go is played once, however it's spelled"
     }
   })
 }
+
+// If Bob's move came between Ann's two, it would be her turn again, and she has another save.
+test "a move that's sent twice is played once, even if a rival moves at the same time"
+    with scenarios {
+  again = each("discard save\n", " Discard\tSAVE \r\n")
+  with_server(() => {
+    _ = start_game()
+    replies = simulate(only: [], () => tasks.map(["ann", "bob"], player => {
+      send(player, if player == "ann" { "discard save\n{again}" } else { "discard swap\n" })
+        + receive(player)
+    }))
+
+    expect replies.all(reply => reply.count("ann discards a save.") == 1)
+    expect replies[0].count("No: It isn't your turn.\n") == 1
+  })
+}
