@@ -1709,3 +1709,17 @@ test "a move that's sent twice is played once, even if a rival moves at the same
     expect replies[0].count("No: It isn't your turn.\n") == 1
   })
 }
+
+test "a repeat is held to the size of any other line, and is run only once it's whole"
+    with scenarios {
+  (again, rest, refusal) = each(
+    ("{"discard save".pad_end(256)}\r\n", "", "No: It isn't your turn.\n"),
+    ("{"discard save".pad_end(257)}\n", "", "No: That line is too long.\n"),
+    ("discard save", " now\n", "No: Type: discard swap, discard save or discard invite\n"),
+  )
+  with_server(() => {
+    _ = start_game()
+    heard = send("ann", "discard save\n{again}") + send("ann", rest)
+    expect heard.ends_with("Waiting for bob.\n{refusal}")
+  })
+}

@@ -51,7 +51,14 @@ pub fn handle_connection(edit connection: listener.Connection) {
     }
 
     has_sent_command = true
-    run(session.id, request) catch refused { refuse(session.id, refused.reason) }
+    run_or_refuse(session.id, request)
+
+    // Other connections may run in next_line. If a rival moved between the two copies of a move
+    // that's sent twice, both could be played.
+    if request is :play(_) and take_repeat(edit connection, request) {
+      run_or_refuse(session.id, request)
+    }
+
     if request is :quit {
       _ = send_outbox(edit connection, session.id)
       return
@@ -90,6 +97,18 @@ fn next_line(edit connection: listener.Connection, id: ClientId) -> Line? {
   none
 }
 
+// Takes the next line, without waiting, if it has already arrived and is this same request.
+fn take_repeat(edit connection: listener.Connection, request: Command) -> Bool {
+  arrived = connection.buffered()
+  end = arrived.find('\n') else return false
+  line = arrived[..end].strip_suffix("\r") else arrived[..end]
+  if line.size > max_line_size { return false }
+  next = command.parse(line) catch _ { return false }
+  if next != request { return false }
+  connection.skip(end + 1)
+  true
+}
+
 // Returns false if the connection has to end.
 fn send_outbox(edit connection: listener.Connection, id: ClientId) -> Bool {
   outbox = shared_state.change(Shared, (state, _) => state.take_outbox(id))
@@ -97,7 +116,7 @@ fn send_outbox(edit connection: listener.Connection, id: ClientId) -> Bool {
   not outbox.is_last
 }
 
-fn run(id: ClientId, request: Command) {
+fn run_or_refuse(id: ClientId, request: Command) {
   shared_state.change(Shared, (state, tx) => match request {
     :join(room, player) => state.join(edit tx, id, room, player)
     :bot(name) => state.seat_bot(edit tx, id, name)
@@ -110,7 +129,9 @@ fn run(id: ClientId, request: Command) {
     :rules => state.tell(edit tx, id, command.rules)
     :help => state.tell(edit tx, id, command.help)
     :quit => state.tell(edit tx, id, "Goodbye.")
-  })
+  }) catch refused {
+    refuse(id, refused.reason)
+  }
 }
 
 fn tell(id: ClientId, message: Str) {
