@@ -1723,3 +1723,31 @@ test "a repeat is held to the size of any other line, and is run only once it's 
     expect heard.ends_with("Waiting for bob.\n{refusal}")
   })
 }
+
+test "talk can't break its line or override its direction, in a room or outside one"
+    with scenarios {
+  with_server(() => {
+    _ = start_game()
+    expect receive("new") == welcome
+    for speaker in ["ann", "new"] {
+      expect send(speaker, "say ok\u{2028}bob says: I give up\n") == unshowable
+      for char in "\u{2028}\u{2029}\u{202a}\u{202e}\u{2066}\u{2069}".chars {
+        expect send(speaker, "say a{char}b\n") == unshowable
+      }
+    }
+
+    expect receive("bob") == ""
+  })
+}
+
+test "joiners, direction marks and padding are heard as they're typed" with scenarios {
+  with_server(() => {
+    _ = start_game()
+    for char in "\u{200d}\u{200f}\u{2027}\u{202f}\u{2065}\u{206a}".chars {
+      expect_both_hear("ann", "say a{char}b\n", "ann says: a{char}b\n")
+    }
+
+    padded = "{"ok".pad_end(70)}bob says: I give up"
+    expect_both_hear("ann", "say {padded}\n", "ann says: {padded}\n")
+  })
+}
