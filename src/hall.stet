@@ -249,6 +249,14 @@ fn Room.try_talk(edit self, id: ClientId, size: Int) -> Bool {
   try_spend(edit @talk, room_talk_pace, size) or try_spend(edit speaker.talk, own_talk_pace, size)
 }
 
+// All the characters at which Unicode ends a line or a paragraph.
+spec fn breaks_line(char: Char) -> Bool {
+  Int(char) is 0x0a..=0x0d | 0x1c..=0x1e | 0x85 | 0x2028 | 0x2029
+}
+
+// All of its embeddings, overrides and isolates, and the two characters that end them.
+spec fn overrides_direction(char: Char) -> Bool { Int(char) is 0x202a..=0x202e | 0x2066..=0x2069 }
+
 pub fn Hall.say(edit self, edit tx: Tx, id: ClientId, remark: Remark) fails Refused {
   // No game changes, and nor does the time that its turn began.
   claim every name: Text {
@@ -259,6 +267,11 @@ pub fn Hall.say(edit self, edit tx: Tx, id: ClientId, remark: Remark) fails Refu
   claim before Hall.tell(message: sent) {
     (old @clients).at(id).room is some(name)
       and sent == "{(old @rooms).at(name).name_of(id)} says: {remark}"
+  }
+
+  // It's one line, which no character breaks or turns around.
+  claim before Hall.tell(message: sent) {
+    sent.chars.all(char => not breaks_line(char) and not overrides_direction(char))
   }
 
   // Nobody outside the speaker's room is sent anything.
