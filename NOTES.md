@@ -22,6 +22,7 @@
 16. Talking changes nothing in a game: it costs no card and no turn, and neither shortens nor lengthens anyone's time to move.
 17. A player who sends nothing all game costs the others one full turn's time, and 20 seconds for each turn after it. Anyone who hasn't run out of time has the full 3 minutes.
 18. A move that I send twice in one go is played once.
+19. What I say reaches others as one line under my name, with no character that breaks the line or overrides its direction.
 
 ## Other rules
 - A name, for a room or a player, is 1 to 12 letters or digits. Case is ignored everywhere, but what's said keeps its capitals.
@@ -56,7 +57,7 @@
 - Leaving or losing the connection gives up the seat for good, and any chance of winning. The relatives stay in line. If only one player remains, and is a person, they win at once. If only bots remain, any game ends and the room closes, bots and all.
 - A board's line of scores that would pass 80 columns is broken after the last comma that fits, and goes on in the next line, indented by two spaces. Messages outside the board aren't broken.
 - Any person in a room may `say TEXT` at any time. Every person there, the speaker included, hears one line, "ann says: TEXT", with no board after it, and all hear the talk in the same order. It isn't kept for those who join later. Bots neither talk nor listen.
-- The text is the rest of the line, without the spaces and tabs at its ends or the carriage return of a line's ending. `say` is refused, in this order, with no text, with text that isn't UTF-8 or has a control character (U+0000 to U+001F, or U+007F to U+009F, so an inner tab too), outside a room, and over the limit on talk.
+- The text is the rest of the line, without the spaces and tabs at its ends or the carriage return of a line's ending. `say` is refused, in this order, with no text, with text that isn't UTF-8 or has a control character (U+0000 to U+001F, or U+007F to U+009F, so an inner tab too) or one from U+2028 to U+202E or U+2066 to U+2069, outside a room, and over the limit on talk.
 - A room takes 6,000 bytes of talk at once, and then 200 a second, counted as they're heard. Beyond that, each person has 30 bytes a second of their own from when they join, and can save up 300, so nobody can be shouted down. A line that fits in neither gets "No: That's too much talk at once. Try again in a few seconds." Someone with no other person in their room has no limit.
 - A refusal begins with "No:", and only its player is told.
 - An unknown line, or one over 256 bytes, is refused. A connection is closed, with none of its later lines run, if it sends a line over 256 bytes before its first command, or opens with HTTP, TLS or STUN.

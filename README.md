@@ -56,7 +56,7 @@ Whoever ends a day may also open the next. So that a move sent twice isn't playe
 
 ## Talking
 
-Any person in a room can type `say TEXT`, between games or during one. Everyone there hears one line, such as `ann says: Good luck, Bob!` The text may be in any language, but can't have control characters, and a line has 256 bytes at most. Talking isn't a move, and bots neither talk nor listen.
+Any person in a room can type `say TEXT`, between games or during one. Everyone there hears one line, such as `ann says: Good luck, Bob!` The text may be in any language, but can't have control characters, or those that break a line or override its direction (U+2028 to U+202E, and U+2066 to U+2069). A line has 256 bytes at most. One that's padded with spaces can wrap on a narrow screen, so that its tail looks like a line of its own, even someone else's. Talking isn't a move, and bots neither talk nor listen.
 
 So that a flood can't get a slow reader cut off, a room takes 6,000 bytes of talk at once, which is 22 of the longest lines, and then 200 a second. Each person has another 30 a second that nobody else can use up. Talk beyond that is refused.
 
@@ -103,9 +103,10 @@ A bot, in src/bot.stet and src/rehearsal.stet:
 
 Talk, in src/command.stet and src/hall.stet:
 
-- The text of a `say` is the rest of its line, byte for byte, without the spaces and tabs at its ends. The text itself is refused just when it's empty, isn't UTF-8 or has a control character.
+- The text of a `say` is the rest of its line, byte for byte, without the spaces and tabs at its ends. The text itself is refused just when it's empty, isn't UTF-8, or has a control character or one from U+2028 to U+202E or U+2066 to U+2069.
 - What you say is heard only in your room, as you typed it and under your name. It's proved that just that line is handed over for sending, and only for those on your room's list. Sending it and keeping that list right are only tested.
-- Talking changes no game, and no turn's time.
+- That line has no character that breaks it or overrides its direction.
+- Talking changes no game, and no turn's time. It doesn't bring back a player who is away.
 
 ### Where the proofs stop
 

@@ -9,9 +9,13 @@ pub const max_label_size = 12
 pub type Label = Text
   where 1 <= it.size <= max_label_size and it.bytes.all(byte => byte is 'a'..='z' | '0'..='9')
 
-// What a player says to their room. With a control character, it could pass for another's line.
+// What a player says to their room. With a control character, or one that breaks the line or
+// overrides its direction, it could pass for another's line.
 pub type Remark = Text
-  where not it.is_empty() and it.chars.all(char => Int(char) is not 0..=0x1f | 0x7f..=0x9f)
+  where not it.is_empty()
+    and it.chars.all(
+      char => Int(char) is not 0..=0x1f | 0x7f..=0x9f | 0x2028..=0x202e | 0x2066..=0x2069
+    )
 
 pub type Command =
   | join(room: Label, player: Label)
@@ -104,8 +108,11 @@ pub fn parse(line: [u8]) -> Command fails BadLine {
   }
 }
 
-spec fn has_control(text: Str) -> Bool {
-  text.chars.any(char => Int(char) <= 0x1f or 0x7f <= Int(char) <= 0x9f)
+spec fn has_unshowable(text: Str) -> Bool {
+  text.chars.any(char => {
+    code = Int(char)
+    code <= 0x1f or 0x7f <= code <= 0x9f or 0x2028 <= code <= 0x202e or 0x2066 <= code <= 0x2069
+  })
 }
 
 const blanks = ascii_set(" \t")
@@ -113,7 +120,7 @@ const blanks = ascii_set(" \t")
 fn parse_remark(rest: [u8]) -> Remark fails BadLine {
   spec typed = rest.trim_chars(ascii_set(" \t"))
   claim if succeeds { result.bytes == typed }
-  claim succeeds == (typed.size > 0 and typed.utf8() is some(text) and not has_control(text))
+  claim succeeds == (typed.size > 0 and typed.utf8() is some(text) and not has_unshowable(text))
 
   bytes = rest.trim_chars(blanks)
   if bytes.is_empty() { fail BadLine.misused("Type: say TEXT") }

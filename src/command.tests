@@ -28,7 +28,7 @@ expect parse("say say") == :say("say")
 expect parse(each("sayhello", "say:", "says hello")) fails :unknown
 expect parse(each("say", "SAY \t ")) fails :misused("Type: say TEXT")
 
-test "only a control character can't be said, wherever it stands" {
+test "up to U+00FF, only a control character can't be said, wherever it stands" {
   code = each(0..0x100)
   char = Char.of(u32(code)) else panic("not a character")
   text = each("a{char}b", "{char}b", "a{char}")
@@ -41,9 +41,19 @@ test "only a control character can't be said, wherever it stands" {
   }
 }
 
+test "among punctuation, only what breaks a line or overrides its direction can't be said" {
+  code = each(0x2000..0x2070)
+  char = Char.of(u32(code)) else panic("not a character")
+  text = each("a{char}b", "{char}b", "a{char}")
+  if 0x2028 <= code <= 0x202e or 0x2066 <= code <= 0x2069 {
+    expect parse("say {text}") fails :misused("That can't be shown.")
+  } else {
+    expect parse("say {text}") == :say(text)
+  }
+}
+
 test "text in any language is said as it's typed" {
-  text =
-    each("饺子", "\u{200f}שלום", "می\u{200c}روم", "\u{3000}🥟\u{3000}", "\u{fffd}", "a\u{2028}b")
+  text = each("饺子", "\u{200f}שלום", "می\u{200c}روم", "\u{3000}🥟\u{3000}", "\u{fffd}")
   expect parse("say {text}") == :say(text)
 }
 
