@@ -79,7 +79,7 @@ The market:
 
 A turn:
 
-- Your move is accepted just when it's your turn, you hold the card and the market allows it. So on your turn you can always discard. A refused move changes nothing in the game.
+- Your move is accepted just when it's your turn, you hold the card, the market allows it, and it doesn't repeat the move that's remembered as the game's last, if you typed that less than 2 seconds ago. So on your turn you can always discard, at worst after that wait. A typed move that's accepted is remembered. A refused move changes nothing in the game.
 - A move costs you that one card. It's proved that no other card changes, and that hands stay at three. That you give the card up and draw a new one is only tested.
 - The market changes by just the card's move, one service at cart A and then one at cart B. A stool belongs to the player who saved it. The turn's report has that move and those visits.
 - A player gains 3 or 1 for each of their relatives who gets a first or second choice in those visits, and nothing else. The report has the same points.
@@ -93,7 +93,7 @@ Your view, which is what your board is drawn from, has the real stock, queues, s
 Secrets, in src/secrets.stet. None of these depends on your rivals' cards, their relatives or their stools' guests, or on the cards and days to come:
 
 - Your view.
-- Whether your move is refused, and why.
+- Whether your move is refused, and why. That proof leaves out the refusal of a repeat.
 - The report of a turn, beyond what the rules reveal: the move, without its stool's guest, who comes up to each cart and whose relatives they are, and at the end of a day, everyone's relatives.
 
 A bot, in src/bot.stet and src/rehearsal.stet:
@@ -119,7 +119,8 @@ The proofs don't cover the way between the game and the players. These are only 
 These are only tested too:
 
 - **The deal:** its stock, tastes and layout, that the crossing comes after place 3, and that a family is a parent, a child and two others. Also that the deck is shuffled, and that a customer's place, name and tastes don't give away their family.
-- **Time limits:** on a turn, on silence and on a client who stops reading. That includes discarding for a silent player, so that they can't hold up a game.
+- **Time limits:** on a turn, on silence and on a client who stops reading. That includes discarding for a silent player, so that they can't hold up a game, and who is away, with their 20 seconds and their warning.
+- **Repeats:** that every other refusal comes first, that a move is forgotten just when a bot or a timeout makes the next, and that no rival's move comes between two copies that arrive together.
 - **Connections:** that strangers can't flood a player, that other protocols are hung up on, and that a board fits in 80 columns.
 - **Talk:** that everyone in the room hears it, once and in the same order. Also the words and order of its refusals, whose hour of silence it restarts, and the limit on talk.
 - **Bots:** that one always comes up with a move, on time and the best by its rule, and that the same printed board gives the same move. Also seating and dismissing, that a room and its game end with their last person, and that people are answered within a second while 100 rooms of four bots play.

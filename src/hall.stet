@@ -339,6 +339,18 @@ fn Sitting.is_repeat(self, seat: Seat, move: Move, now: MonotonicTime) -> Bool {
 }
 
 fn Sitting.play_typed(edit self, seat: Seat, move: Move, now: MonotonicTime) -> Turn fails Refused {
+  claim if fails { identical(self, old self) }
+
+  // A move is remembered, and can't be made again for 2 seconds. Only the game refuses any other.
+  claim if succeeds { @last_move == TypedMove { seat, move, typed_at: now } }
+  claim if old @last_move is some(last)
+      and (last.seat, last.move) == (seat, move)
+      and now - last.typed_at < 2s {
+    fails
+  } else if game.refusal_of(old @game, seat, move) returns refusal {
+    succeeds == (refusal is none)
+  }
+
   // Every other refusal comes first.
   if @is_repeat(seat, move, now) and game.refusal_of(@game, seat, move) is none {
     fail Refused { reason: "You've just made that move. Try again in a few seconds." }
