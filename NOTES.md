@@ -1,7 +1,7 @@
 # Notes
 
 ## Open questions
-- **Is the limit on talk acceptable?** The ticket for `say` gives none, but with none, anyone could talk faster than I can read and get me cut off, against rule 8. So rule 8 wins, and a flood gets a fourth refusal. The figures, under "Other rules", are what's left of a slow link's 40,000 bytes at once and 2,000 a second, after the most that a room's comings and goings can send.
+- **Is `discard swap` the same move as `swap`?** The ticket on repeats says "the same card, used or discarded". I take that to mean used both times or discarded both times, since one line can't be an accidental copy of the other. So these two differ, as do `invite mei tao` and `invite tao mei`.
 
 ## Rules that must always hold
 1. Every unserved customer stands in exactly one place in one queue, and nobody is served twice.
@@ -27,13 +27,14 @@
 ## Other rules
 - A name, for a room or a player, is 1 to 12 letters or digits. Case is ignored everywhere, but what's said keeps its capitals.
 - This is a game among friends, with no passwords and no prizes. Anyone who knows a room's name may join it and start its game. The secrets needn't withstand a determined cheat, so a game comes from one 63-bit seed, by a generator that isn't cryptographic.
+- No person can be sent out of a room, and one address has no limit of its own on rooms or seats.
 - Players, bots included, take turns in the order that they joined, and each opens one day. Tied players share the win.
 - A room can't be joined during a game, and stays open for another afterward.
 - A room takes 20 joins at once, and then one a second. It refuses the rest. Seating a bot counts as a join.
 - Between games, any person in a room may seat a bot or dismiss one. Seating one is refused just as a join would be, in the same words. Any word that isn't a bot's name there, even one that couldn't be a name, gets the same refusal from `dismiss`.
 - Every "Here:" list marks its bots. They stay for the next game, never start one, and are never closed for silence.
 - Between games, a person who joins a full room takes the place of its newest bot, and goes last in the order. Only those already there hear that it gives up its seat. A join that's refused removes no bot.
-- A bot is dealt what a person in its seat would be, its turns are reported in the same words, and it can win. It moves 1 to 3 seconds after its turn begins, and that time starts again if someone leaves.
+- A bot is dealt what a person in its seat would be, its turns are reported in the same words, and it can win. It moves 1 to 3 seconds after its turn begins, and that time starts again if someone leaves. With more than 100 rooms playing, it may be late.
 - For each legal move, a bot works out the rest of the day as if everyone only discarded afterward, and nobody came for any rival's stool. It chooses the most points for its own relatives, then the fewest for all other customers, and then a discard: of a swap if it has one, else a save, else an invite. The same board always gives the same move.
 - With 100 rooms that each have four bots playing, people's commands are answered within a second.
 - Everyone starts with one card of each kind. Hands carry over between days, but stools don't.

@@ -7,7 +7,7 @@ A card game for two to five players, served over TCP, with bots for any seats bu
     stet build
     tmp/main --listen 127.0.0.1:9000
 
-Each player connects with any line-by-line client, such as `nc 127.0.0.1 9000`, and types `join ROOM NAME`. To play alone or fill a table, type `bot NAME`. Once everyone is in the room, any person types `start`. `help` lists the commands, and `rules` explains the game. Games are kept in memory, and end when the server stops.
+Each player connects with any line-by-line client, such as `nc 127.0.0.1 9000`, and types `join ROOM NAME`. To play alone or fill a table, type `bot NAME`. Once everyone is in the room, any person types `start`. `help` lists the commands, and `rules` explains the game. Games are kept in memory, and end when the server stops. A dropped connection loses its seat for good, so you can't get back into a game that's going on.
 
 A silent connection is closed after 10 minutes outside a room, or after an hour in a room with no game going on. Clients who keep typing can still fill the server, and newcomers are then told "The market is full". How many fit depends on the process's limits on memory and file descriptors: 256 descriptors allow 160 clients.
 
@@ -58,13 +58,13 @@ Whoever ends a day may also open the next. So that a move sent twice isn't playe
 
 Any person in a room can type `say TEXT`, between games or during one. Everyone there hears one line, such as `ann says: Good luck, Bob!` The text may be in any language, but can't have control characters, or those that break a line or override its direction (U+2028 to U+202E, and U+2066 to U+2069). A line has 256 bytes at most. One that's padded with spaces can wrap on a narrow screen, so that its tail looks like a line of its own, even someone else's. Talking isn't a move, and bots neither talk nor listen.
 
-So that a flood can't get a slow reader cut off, a room takes 6,000 bytes of talk at once, which is 22 of the longest lines, and then 200 a second. Each person has another 30 a second that nobody else can use up. Talk beyond that is refused.
+So that a flood can't get a slow reader cut off, a room takes 6,000 bytes of talk at once, which is 22 of the longest lines, and then 200 a second. Each person has another 30 a second that nobody else can use up. Talk beyond that is refused, so a newcomer may have to wait briefly to talk, and a long paste may be heard with gaps.
 
 ## Bots
 
 Between games, any person in a room can seat a bot with `bot NAME`, or send one away with `dismiss NAME`. Bots stay for the next game, but a person who joins a full room takes the place of the newest. When the last person goes, any game ends and the room closes.
 
-A bot plays under the same rules as you, sees only its own board, and moves 1 to 3 seconds into its turn. For each legal move, it works out the rest of the day as if everyone only discarded afterward, and nobody came for a rival's stool. It chooses the most points for its own relatives, and then the fewest for all other customers. If no card does better than a discard, it discards a swap, or else a save, or else an invite.
+A bot plays under the same rules as you, sees only its own board, and moves 1 to 3 seconds into its turn. That's promised with up to 100 rooms playing, and on a busier server it may be late. For each legal move, it works out the rest of the day as if everyone only discarded afterward, and nobody came for a rival's stool. It chooses the most points for its own relatives, and then the fewest for all other customers. If no card does better than a discard, it discards a swap, or else a save, or else an invite.
 
 ## What's proved
 
