@@ -120,7 +120,7 @@ These are only tested too:
 
 - **The deal:** its stock, tastes and layout, that the crossing comes after place 3, and that a family is a parent, a child and two others. Also that the deck is shuffled, and that a customer's place, name and tastes don't give away their family.
 - **Time limits:** on a turn, on silence and on a client who stops reading. That includes discarding for a silent player, so that they can't hold up a game, and who is away, with their 20 seconds and their warning.
-- **Repeats:** that every other refusal comes first, that a move is forgotten just when a bot or a timeout makes the next, and that no rival's move comes between two copies that arrive together.
+- **Repeats:** that every other refusal comes first, that a move is forgotten when a bot makes the next but not when someone leaves, and that no rival's move comes between two copies that arrive together.
 - **Connections:** that strangers can't flood a player, that other protocols are hung up on, and that a board fits in 80 columns.
 - **Talk:** that everyone in the room hears it, once and in the same order. Also the words and order of its refusals, whose hour of silence it restarts, and the limit on talk.
 - **Bots:** that one always comes up with a move, on time and the best by its rule, and that the same printed board gives the same move. Also seating and dismissing, that a room and its game end with their last person, and that people are answered within a second while 100 rooms of four bots play.

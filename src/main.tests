@@ -1651,6 +1651,24 @@ test "a repeat is refused for 2 seconds, which a refusal doesn't extend" with sc
   })
 }
 
+test "someone's leaving neither ends nor extends the 2 seconds" with scenarios {
+  players: List<Text> = ["ann", "bob", "cy"]
+  with_server(() => {
+    gather("tea", players)
+    _ = send("ann", "start\n")
+    for turn in 0..7 {
+      _ = send(players[turn % 3], "discard {if turn < 5 { "invite" } else { "save" }}\n")
+    }
+
+    expect send("bob", "discard save\n").contains("Day 1 is over")
+    wait(1s)
+    _ = send("cy", "leave\n")
+    expect send("bob", "discard save\n").ends_with("Your turn.\n{just_made}")
+    wait(700ms)
+    expect send("bob", "discard save\n").starts_with("\nbob discards a save.\n")
+  })
+}
+
 test "two different moves that are sent together are both played" with scenarios {
   with_bob_to_end_day(() => {
     heard = send("bob", "discard invite\ndiscard swap\n")
