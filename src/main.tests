@@ -11,9 +11,29 @@ import ./market { Side }
 import ./story
 
 const welcome = "Welcome to Two Dumpling Queues! Type: join ROOM NAME, or help\n"
+const not_a_command = "No: That isn't a command. Type: help\n"
+const silence_goodbye = "You've been silent for too long. Goodbye.\n"
+const too_few = "No: A game needs at least 2 players. To add a bot, type: bot NAME\n"
+const name_taken = "No: Someone in that room has that name.\n"
+const mid_game = "No: That room is in the middle of a game.\n"
+const no_room = "No: You aren't in a room. Type: join ROOM NAME\n"
+const no_such_bot = "No: There's no bot of that name here.\n"
+const too_many_joins = "No: Too many have come and gone in that room. Try again in a second.\n"
+const room_full = "No: That room is full.\n"
+const no_text = "No: Type: say TEXT\n"
+const unshowable = "No: That can't be shown.\n"
+const too_much_talk = "No: That's too much talk at once. Try again in a few seconds.\n"
+const warning = "You have 20 seconds. For the full 3 minutes, type: look\n"
+const just_made = "No: You've just made that move. Try again in a few seconds.\n"
+const no_game = "No: There's no game yet. Type: start\n"
+const too_long = "No: That line is too long.\n"
+const not_your_turn = "No: It isn't your turn.\n"
 
-fn with_server(scenario: fn()) {
-  scenarios.run(main, settings: ["--listen", "127.0.0.1:8090", "--seed", "1"], scenario)
+// Runs the scene against a new server. With no seed, each of its games is dealt at random.
+fn with_server(seed: Int? = 1, scene: fn()) {
+  var settings: List<Text> = ["--listen", "127.0.0.1:8090"]
+  if seed is some(number) { settings.append(["--seed", "{number}"]) }
+  scenarios.run(main, settings: settings, scene)
 }
 
 // Sends text on the named connection, which stays open, and returns what arrives within a second.
@@ -22,6 +42,19 @@ fn send(connection: Str, text: Str) -> Text {
 }
 
 fn receive(connection: Str) -> Text { send(connection, "") }
+
+// A read ends once nothing has arrived for 100 ms, and the simulated client notices that up to
+// 60 ms late. So `heard_ms` is never early, and is late by `reading_error` at most.
+const read_pause = 100ms
+const reading_error = 60ms
+
+// When the reply that has just been read arrived.
+fn heard_ms() -> Int { checkpoint().at - read_pause.ms() }
+
+// Sends one player's text while they all read, and returns what each hears.
+fn send_to_room(players: [Text], sender: Str, text: Str) -> List<Text> {
+  tasks.map(players, player => send(player, if player == sender { text } else { "" }))
+}
 
 // Seats each player in the room, on a connection of the same name, and reads what they're told.
 fn gather(room: Str, players: [Text]) {
@@ -39,7 +72,7 @@ test "a room hears who comes and goes, and other rooms don't" with scenarios {
     expect send("bob", "join cake bob\n") == "No: You're already in a room.\n"
     expect send("bob", "leave\n") == "You leave tea.\n"
     expect receive("ann") == "bob leaves. Here: ann.\n"
-    expect send("bob", "leave\n") == "No: You aren't in a room. Type: join ROOM NAME\n"
+    expect send("bob", "leave\n") == no_room
     expect receive("cy") == ""
   })
 }
@@ -47,7 +80,7 @@ test "a room hears who comes and goes, and other rooms don't" with scenarios {
 test "a name is held until its connection ends" with scenarios {
   with_server(() => {
     gather("tea", ["ann", "bob"])
-    expect send("other", "join tea BOB\n") == welcome + "No: Someone in that room has that name.\n"
+    expect send("other", "join tea BOB\n") == welcome + name_taken
     close("bob")
     expect receive("ann") == "bob leaves. Here: ann.\n"
     expect send("other", "join tea bob\n")
@@ -63,21 +96,18 @@ test "of six who join at once, five get a seat" with scenarios {
   with_server(() => {
     replies = simulate(only: [], () => tasks.map_index(6, i => send("p{i}", "join tea p{i}\n")))
     expect replies.count(reply => reply.contains("joins tea")) == 5
-    expect replies.count(reply => reply.ends_with("No: That room is full.\n")) == 1
+    expect replies.count(reply => reply.ends_with(room_full)) == 1
   })
 }
 
 test "a player's slips are forgiven" with scenarios {
   with_server(() => {
     gather("tea", ["ann"])
-    expect send("ann", "\n  \nhlep\n") == "No: That isn't a command. Type: help\n"
-    expect send("ann", "{"x".repeat(5000)}\njoin\n")
-      == "No: That line is too long.\nNo: Type: join ROOM NAME\n"
+    expect send("ann", "\n  \nhlep\n") == not_a_command
+    expect send("ann", "{"x".repeat(5000)}\njoin\n") == too_long + "No: Type: join ROOM NAME\n"
     expect send("ann", "help\n").starts_with("Commands:\n")
   })
 }
-
-const not_a_command = "No: That isn't a command. Type: help\n"
 
 test "a newcomer's slips are forgiven too" with scenarios {
   with_server(() => {
@@ -107,7 +137,7 @@ test "an unknown line of up to 256 bytes is just refused, before the first comma
 test "a line may have 256 bytes, and no more" with scenarios {
   with_server(() => {
     gather("tea", ["ann"])
-    expect send("ann", "{"leave".pad_end(257)}\n") == "No: That line is too long.\n"
+    expect send("ann", "{"leave".pad_end(257)}\n") == too_long
     expect send("ann", "{"leave".pad_end(256)}\n") == "You leave tea.\n"
   })
 }
@@ -118,7 +148,7 @@ test "no part of an overlong line is run, however it arrives" with scenarios {
   with_server(() => {
     gather("tea", ["ann"])
     expect send("ann", line[..cut]) == ""
-    expect send("ann", line[cut..]) == "No: That line is too long.\n"
+    expect send("ann", line[cut..]) == too_long
     expect send("ann", "leave\n") == "You leave tea.\n"
   })
 }
@@ -185,12 +215,10 @@ test "only a client without a seat is dropped for ten minutes of silence" with s
     gather("tea", ["ann"])
     expect receive("idler") == welcome
     wait(11m)
-    expect receive("idler") == "You've been silent for too long. Goodbye.\n"
+    expect receive("idler") == silence_goodbye
     expect send("ann", "leave\n") == "You leave tea.\n"
   })
 }
-
-const silence_goodbye = "You've been silent for too long. Goodbye.\n"
 
 // Whether the connection is still open, and has been sent nothing since it was last read.
 fn is_undisturbed(connection: Str) -> Bool {
@@ -235,8 +263,8 @@ test "silent players stay for their whole game, and for an hour after it" with s
     wait(59m)
     _ = send("bob", "join tea bob\nstart\n")
     for player in ["ann", "bob"] {
-      reply = write_bytes_until(player, "", 3h, so_far => so_far.bytes().contains("Game over."))
-      expect reply.bytes().contains("Day 2 is over") and reply.bytes().contains("Game over.")
+      heard = sit_out_game(player, "")
+      expect heard.contains("Day 2 is over") and heard.contains("Game over.")
     }
 
     wait(59m)
@@ -343,7 +371,7 @@ test "a shutdown doesn't wait for a seated player" with scenarios {
   })
 }
 
-// With this file's seed, Ann's relatives are Hana, Fen, Arlo and Yuki, and Bob's are Cora, Wen,
+// With seed 1, Ann's relatives are Hana, Fen, Arlo and Yuki, and Bob's are Cora, Wen,
 // Omar and Mei. Omar is at B4, with his child Mei behind him. Returns Ann's board.
 fn start_game() -> Text {
   gather("tea", ["ann", "bob"])
@@ -352,16 +380,14 @@ fn start_game() -> Text {
   send("ann", "look\n")
 }
 
-const too_few = "No: A game needs at least 2 players. To add a bot, type: bot NAME\n"
-
 test "a game needs two players, and then its room is closed" with scenarios {
   with_server(() => {
     gather("cake", ["cy"])
     expect send("cy", "start\n") == too_few
-    expect send("cy", "swap\nlook\n") == "No: There's no game yet. Type: start\n".repeat(2)
+    expect send("cy", "swap\nlook\n") == no_game.repeat(2)
     _ = start_game()
     expect send("bob", "start\n") == "No: The game has already started.\n"
-    expect send("cy", "leave\njoin tea cy\n").ends_with("That room is in the middle of a game.\n")
+    expect send("cy", "leave\njoin tea cy\n").ends_with(mid_game)
   })
 }
 
@@ -437,7 +463,7 @@ test "a refused move changes nothing, and only its player hears of it" with scen
       expect send("bob", "{move}\n") == "No: That would separate Omar from their child Mei.\n"
     }
 
-    expect send("ann", "discard swap\n") == "No: It isn't your turn.\n"
+    expect send("ann", "discard swap\n") == not_your_turn
     expect send("bob", "look\n") == before
   })
 }
@@ -464,10 +490,7 @@ test "a game is played to its end, and the room can play again" with scenarios {
     players: List<Text> = ["ann", "bob"]
     while not seen[0].contains("Game over") {
       seat = seen.find_where(text => text.ends_with("Your turn.\n")) else panic("nobody's turn")
-      (_, cards) = seen[seat].cut_text("Your cards: ")
-      (card, _) = (cards else panic("no cards")).cut(',')
-      reply = send(players[seat], "discard {card}\n")
-      seen[seat] = reply
+      seen[seat] = send(players[seat], first_discard(seen[seat]))
       seen[1 - seat] = receive(players[1 - seat])
     }
 
@@ -556,7 +579,7 @@ test "a player who can be sent no more loses their seat within two minutes" with
 
     full_ms = checkpoint().at
     for _ in 0..3 {
-      expect send("ann", "look\n") == "No: There's no game yet. Type: start\n"
+      expect send("ann", "look\n") == no_game
       wait(10s)
     }
 
@@ -579,8 +602,7 @@ test "a room takes 20 joins at once, and then one a second" with scenarios {
     gather("tea", ["ann"])
     replies = tasks.map_index(4, i => send("p{i}", "join tea p{i}\nleave\n".repeat(5)))
     expect replies.all(reply => reply.count("You leave tea.") == 5)
-    expect send("bob", "join tea bob\n")
-      == welcome + "No: Too many have come and gone in that room. Try again in a second.\n"
+    expect send("bob", "join tea bob\n") == welcome + too_many_joins
     expect send("cy", "join cake cy\n") == welcome + "cy joins cake. Here: cy.\n"
     wait(1s)
     expect send("bob", "join tea bob\n").starts_with("bob joins tea.")
@@ -595,13 +617,27 @@ fn line_like(kind: Command, stranger: Str) -> Text {
     :dismiss(_) => "dismiss b{stranger}\n"
     :start => "start\n"
     :play(_) => "discard swap\ndiscard save\ndiscard invite\n"
-    :say(_) => "say {"x".repeat(252)}\n"
+    :say(_) => longest_say
     :look => "look\n"
     :leave => "leave\n"
     :rules => "rules\n"
     :help => "help\n"
     :quit => "quit\n"
   }
+}
+
+// Counts what Ann is sent from now on, as if her link could carry only 40,000 bytes at once, and
+// then 2,000 a second.
+type SlowLink { since_ms: Int, received: Int = 0 }
+
+fn SlowLink.new() -> SlowLink { SlowLink { since_ms: checkpoint().at } }
+
+// Reads what has arrived, and expects that the link has kept up and is still open.
+fn SlowLink.expect_to_keep_up(edit self) {
+  reply = write_bytes("ann", "", 1s)
+  @received += reply.bytes().size
+  seconds = (checkpoint().at - @since_ms) / 1000
+  expect @received <= 40_000 + 2000 * seconds and not reply.is_closed()
 }
 
 // The strangers share 600 visits, so a limit on each connection wouldn't be enough.
@@ -611,8 +647,7 @@ test "whatever strangers send, a player is sent no more than a slow link can car
   stranger_count = each(1, 4, 60)
   with_server(() => {
     gather("tea", ["ann"])
-    since = checkpoint()
-    var received = 0
+    var link = SlowLink()
     for _ in 0..2 {
       _ = tasks.map_index(stranger_count, i => {
         lines = visit.first_items(4).map(kind => line_like(kind, "eve{i}")).join("")
@@ -620,16 +655,13 @@ test "whatever strangers send, a player is sent no more than a slow link can car
         close("eve{i}")
       })
 
-      reply = write_bytes("ann", "", 1s)
-      received += reply.bytes().size
-      seconds = (checkpoint().at - since.at) / 1000
-      expect received <= 40_000 + 2000 * seconds and not reply.is_closed()
+      link.expect_to_keep_up()
     }
   })
 }
 
 test "without a seed, no game gives away another's deal" with scenarios {
-  scenarios.run(main, settings: ["--listen", "127.0.0.1:8090"], () => {
+  with_server(seed: none, () => {
     gather("tea", ["ann", "bob"])
     gather("cake", ["cy", "di"])
     first = send("ann", "start\n")
@@ -663,7 +695,7 @@ fn Mirror.expect_report(edit self, news: Str, cause: Seat, reply: Str) {
   ending = story.of_ending(@game.scores(), @game.winners(), @players)
   for seat, player in @players {
     if not @present.has(seat) {
-      expect send(player, "look\n") == "No: You aren't in a room. Type: join ROOM NAME\n"
+      expect send(player, "look\n") == no_room
       continue
     }
 
@@ -745,7 +777,7 @@ fn Mirror.say(self, speaker: Seat, text: Str) {
 fn Mirror.time_out(edit self, seat: Seat) {
   // These waits can add up to an hour, so the onlooker sends a blank line to keep their place.
   expect send("onlooker", "\n") == ""
-  reply = await_timeout(@players[seat], @reported_ms - 100, @time_limit(seat))
+  reply = await_timeout(@players[seat], @reported_ms - read_pause.ms(), @time_limit(seat))
   @away.push_unique(seat)
   @last_move = none
   turn = @game.play(seat, :discard(@game.view(seat).hand[0]))
@@ -813,7 +845,7 @@ test "each player is sent their own view and refusals, the room's news, and noth
   seed: Int,
   player_count: PlayerCount,
 ) with scenarios {
-  scenarios.run(main, settings: ["--listen", "127.0.0.1:8090", "--seed={seed}"], () => {
+  with_server(seed, () => {
     var rng = random.stream(seed, 1)
     players = List.filled_by(player_count, seat => "p{seat}")
     gather("cake", ["onlooker"])
@@ -826,9 +858,10 @@ test "each player is sent their own view and refusals, the room's news, and noth
   })
 }
 
-const name_taken = "No: Someone in that room has that name.\n"
-const mid_game = "No: That room is in the middle of a game.\n"
-const no_room = "No: You aren't in a room. Type: join ROOM NAME\n"
+// Expects that a newcomer, on the connection "new", can take this name in "tea" and is alone there.
+fn expect_room_closed(name: Str) {
+  expect send("new", "join tea {name}\n") == welcome + "{name} joins tea. Here: {name}.\n"
+}
 
 // Seats Ann in the room "tea", and then these bots.
 fn ann_with_bots(bots: [Text]) {
@@ -869,7 +902,7 @@ test "a room closes with its last person, however they go, and so does any game"
     _ = send("ann", opening)
     if parting is some(line) { _ = send("ann", line) } else { close("ann") }
     wait(100ms)
-    expect send("new", "join tea kit\n") == welcome + "kit joins tea. Here: kit.\n"
+    expect_room_closed("kit")
     wait(10m)
     expect is_undisturbed("new")
   })
@@ -884,7 +917,7 @@ test "bots are never closed for silence, but go when the last person is" with sc
     expect receive("bob") == "ann leaves. Here: kit (bot), bob.\n"
     wait(2m)
     expect is_closed_for_silence("bob")
-    expect send("new", "join tea kit\n") == welcome + "kit joins tea. Here: kit.\n"
+    expect_room_closed("kit")
   })
 }
 
@@ -892,8 +925,7 @@ test "bots are never closed for silence, but go when the last person is" with sc
 // Returns that turn's report, and what follows it.
 fn await_bot(connection: Str, since_ms: Int) -> Text {
   text = write_bytes(connection, "", 4s).bytes().utf8_lossy()
-  heard_ms = checkpoint().at - 100  // A read ends 100 ms after its reply.
-  expect 1000 <= heard_ms - since_ms <= 3000
+  expect 1000 <= heard_ms() - since_ms <= 3000
   text
 }
 
@@ -962,12 +994,12 @@ test "a game with bots goes on until its last person has gone" with scenarios {
     _ = send("ann", "leave\n")
     expect receive("bob").starts_with("\nann leaves. Here: kit (bot), max (bot), bob.\n")
     expect await_bot("bob", left_ms).starts_with("\nkit ")
-    by_max = await_bot("bob", checkpoint().at - 100)
+    by_max = await_bot("bob", heard_ms())
     expect by_max.starts_with("\nmax ") and by_max.ends_with("Your turn.\n")
 
     close("bob")
     wait(100ms)
-    expect send("new", "join tea kit\n") == welcome + "kit joins tea. Here: kit.\n"
+    expect_room_closed("kit")
   })
 }
 
@@ -1002,7 +1034,7 @@ test "a bot beats a silent player, who still has an hour after the game" with sc
     expect is_undisturbed("ann")
     wait(2m)
     expect is_closed_for_silence("ann")
-    expect send("new", "join tea kit\n") == welcome + "kit joins tea. Here: kit.\n"
+    expect_room_closed("kit")
   })
 }
 
@@ -1012,9 +1044,6 @@ test "bots stay for the next game" with scenarios {
     expect sit_out_game("ann", "start\n") == sit_out_game("ann", "start\n")
   })
 }
-
-const no_such_bot = "No: There's no bot of that name here.\n"
-const too_many_joins = "No: Too many have come and gone in that room. Try again in a second.\n"
 
 test "anyone in its room may dismiss a bot, but not a person" with scenarios {
   with_server(() => {
@@ -1042,8 +1071,6 @@ test "seating a bot counts toward a room's limit on joins" with scenarios {
         + (too_many_joins + no_such_bot).repeat(6)
   })
 }
-
-const room_full = "No: That room is full.\n"
 
 test "a person who joins a full room takes the place of its newest bot" with scenarios {
   with_server(() => {
@@ -1118,7 +1145,7 @@ test "in any seats, bots play from their own views, and people are told no more 
   seed: Int,
   player_count: PlayerCount,
 ) with scenarios {
-  scenarios.run(main, settings: ["--listen", "127.0.0.1:8090", "--seed={seed}"], () => {
+  with_server(seed, () => {
     var rng = random.stream(seed, 1), players: List<Text> = ["p0"]
     gather("tea", players)
     for seat in 1..player_count {
@@ -1167,7 +1194,7 @@ test "in any seats, bots play from their own views, and people are told no more 
     }
 
     for seat in mirror.people() { _ = send(players[seat], "leave\n") }
-    expect send("new", "join tea b1\n") == welcome + "b1 joins tea. Here: b1.\n"
+    expect_room_closed("b1")
   })
 }
 
@@ -1249,9 +1276,6 @@ test "talk keeps its capitals, its inner spaces and its language" with scenarios
   })
 }
 
-const no_text = "No: Type: say TEXT\n"
-const unshowable = "No: That can't be shown.\n"
-
 test "talk is refused with no text, then with bad text, and then outside a room" with scenarios {
   bad_characters: List<List<u8>> = [[0x1b], ['\r'], [0xff], [0xc2, 0x9b]]
   with_server(() => {
@@ -1274,7 +1298,7 @@ test "a line of talk may have 256 bytes, and isn't broken" with scenarios {
   with_server(() => {
     gather("tea", ["ann", "bob"])
     expect_both_hear("ann", "say {"x".repeat(252)}{ending}", "ann says: {"x".repeat(252)}\n")
-    expect send("ann", "say {"x".repeat(253)}{ending}") == "No: That line is too long.\n"
+    expect send("ann", "say {"x".repeat(253)}{ending}") == too_long
     expect receive("bob") == ""
   })
 }
@@ -1317,7 +1341,7 @@ test "talk changes no board, and no turn's time" with scenarios {
     expect [send("ann", "look\n"), send("bob", "look\n")] == boards
 
     expect write_bytes("bob", "", 3m).bytes().starts_with("\nann is out of time.\n")
-    expect 180_000 <= checkpoint().at - 100 - started_ms <= 181_000
+    expect 180_000 <= heard_ms() - started_ms <= 181_000
   })
 }
 
@@ -1348,7 +1372,6 @@ test "talking starts the speaker's hour again, but not a listener's" with scenar
 }
 
 const longest_say = "say {"x".repeat(252)}\n"
-const too_much_talk = "No: That's too much talk at once. Try again in a few seconds.\n"
 
 // Sends `count` of the longest lines, reading as it goes, and returns the replies.
 fn flood(speaker: Str, count: Int) -> Text {
@@ -1409,15 +1432,11 @@ test "talk on top of comings and goings is no more than a slow link can carry" w
   with_server(() => {
     gather("tea", ["ann"])
     gather("tea", stayers)
-    since = checkpoint()
-    var received = 0
+    var link = SlowLink()
     for round in 0..120 {
       _ = send("eve", visit.repeat(if round == 0 { 20 } else { 2 }))
       _ = tasks.map(stayers, name => send(name, talk))
-      reply = write_bytes("ann", "", 1s)
-      received += reply.bytes().size
-      seconds = (checkpoint().at - since.at) / 1000
-      expect received <= 40_000 + 2000 * seconds and not reply.is_closed()
+      link.expect_to_keep_up()
       wait(800ms)
     }
   })
@@ -1437,32 +1456,23 @@ test "talk fits on a slow link even with four strangers who start games together
   with_server(() => {
     gather("tea", ["ann"])
     wait(1s)
-    since = checkpoint()
-    var received = 0
+    var link = SlowLink()
     for round in 0..40 {
       if round >= 5 { wait(3700ms) }  // The first 20 joins are used up, so they wait for four more.
       for lines in ["join tea NAME\n", "start\n{longest_say.repeat(8)}leave\n"] {
         _ = tasks.map(strangers, name => send(name, lines.replace("NAME", name)))
       }
 
-      reply = write_bytes("ann", "", 1s)
-      received += reply.bytes().size
-      elapsed_ms = checkpoint().at - since.at
-      expect received <= 40_000 + 2 * elapsed_ms and not reply.is_closed()
+      link.expect_to_keep_up()
     }
   })
 }
-
-const warning = "You have 20 seconds. For the full 3 minutes, type: look\n"
-
-// A read ends 100 to 160 ms after its reply, so it only tells the time to within this.
-const reading_error = 60ms
 
 // Expects to hear nothing for `limit` after `since_ms`, and then within a second that someone is
 // out of time. Returns that report, and what follows it.
 fn await_timeout(connection: Str, since_ms: Int, limit: Duration) -> Text {
   text = write_bytes(connection, "", 4m).bytes().utf8_lossy()
-  waited = Duration.from_ms(checkpoint().at - 100 - since_ms)
+  waited = Duration.from_ms(heard_ms() - since_ms)
   expect limit - reading_error <= waited <= limit + 1s + reading_error
   expect text.contains(" is out of time.\n")
   text
@@ -1579,24 +1589,19 @@ test "silent players cost one full turn and then 20 seconds each, and the rest k
   player_count: PlayerCount,
   is_silent: [Bool; 5],
 ) with scenarios {
-  scenarios.run(main, settings: ["--listen", "127.0.0.1:8090", "--seed={seed}"], () => {
+  with_server(seed, () => {
     players = List.filled_by(player_count, seat => "p{seat}")
     gather("tea", players)
-    var heard =
-      tasks.map(players, player => send(player, if player == "p0" { "start\n" } else { "" }))
+    var heard = send_to_room(players, "p0", "start\n")
     var has_had_turn = List.filled(player_count, false)
     while heard.find_where(text => text.contains("\nYour turn.\n")) is some(seat) {
-      began_ms = checkpoint().at - 100
+      began_ms = heard_ms()
       if is_silent[seat] {
         limit = if has_had_turn[seat] { 20s } else { 3m }
         heard = tasks.map(players, player => await_timeout(player, began_ms, limit))
       } else {
         wait(179s)
-        line = first_discard(heard[seat])
-        heard = tasks.map(
-          players,
-          player => send(player, if player == players[seat] { line } else { "" }),
-        )
+        heard = send_to_room(players, players[seat], first_discard(heard[seat]))
         expect heard.all(text => text.starts_with("\n{players[seat]} discards "))
       }
 
@@ -1607,11 +1612,9 @@ test "silent players cost one full turn and then 20 seconds each, and the rest k
   })
 }
 
-const just_made = "No: You've just made that move. Try again in a few seconds.\n"
-
 // Plays until Bob's move will end day 1. He opens day 2, so the turn after that is his too.
 fn with_bob_to_end_day(scenario: fn()) {
-  scenarios.run(main, settings: ["--listen", "127.0.0.1:8090", "--seed", "3"], () => {
+  with_server(seed: 3, () => {
     _ = start_game()
     for turn, card in ["invite", "invite", "save", "save", "swap", "save", "save"] {
       (mover, other) = if turn % 2 == 0 { ("ann", "bob") } else { ("bob", "ann") }
@@ -1682,7 +1685,7 @@ test "within a day, a repeat is out of turn, and the next player may make that m
   with_server(() => {
     _ = start_game()
     heard = send("ann", "discard swap\ndiscard swap\n")
-    expect heard.count("ann discards a swap.") == 1 and heard.ends_with("No: It isn't your turn.\n")
+    expect heard.count("ann discards a swap.") == 1 and heard.ends_with(not_your_turn)
     expect send("bob", "discard swap\n").contains("\nbob discards a swap.\n")
   })
 }
@@ -1691,11 +1694,11 @@ test "any move that's sent twice in one go is played once, however it's spelled"
   seed: Int,
   player_count: PlayerCount,
 ) with scenarios {
-  scenarios.run(main, settings: ["--listen", "127.0.0.1:8090", "--seed={seed}"], () => {
+  with_server(seed, () => {
     var rng = random.stream(seed, 1), played = Game(seed, player_count)
     players = List.filled_by(player_count, seat => "p{seat}")
     gather("tea", players)
-    _ = tasks.map(players, player => send(player, if player == "p0" { "start\n" } else { "" }))
+    _ = send_to_room(players, "p0", "start\n")
     while played.turn is some(seat) {
       line = random_move(played.view(seat), edit rng)
       turn = played.play(seat, parse_move(line)) catch _ { continue }
@@ -1724,15 +1727,15 @@ test "a move that's sent twice is played once, even if a rival moves at the same
     }))
 
     expect replies.all(reply => reply.count("ann discards a save.") == 1)
-    expect replies[0].count("No: It isn't your turn.\n") == 1
+    expect replies[0].count(not_your_turn) == 1
   })
 }
 
 test "a repeat is held to the size of any other line, and is run only once it's whole"
     with scenarios {
   (again, rest, refusal) = each(
-    ("{"discard save".pad_end(256)}\r\n", "", "No: It isn't your turn.\n"),
-    ("{"discard save".pad_end(257)}\n", "", "No: That line is too long.\n"),
+    ("{"discard save".pad_end(256)}\r\n", "", not_your_turn),
+    ("{"discard save".pad_end(257)}\n", "", too_long),
     ("discard save", " now\n", "No: Type: discard swap, discard save or discard invite\n"),
   )
   with_server(() => {
