@@ -686,17 +686,34 @@ type Mirror {
   last_move_ms: Int = 0,
 }
 
+// What a report is expected to follow.
+type Cause = typed(Seat, line: Text) | departure(at_ms: Int) | timeout(Duration) | bot
+
 data ExpectedRefusal { reply: Text }
 
-// Expects that everyone still here gets the news, and then their own board or the ending, and that
-// nobody else gets anything. `reply` is what the seat that caused it has read so far.
-fn Mirror.expect_report(edit self, news: Str, cause: Seat, reply: Str) {
-  @reported_ms = checkpoint().at
+// Starts a game among those in the room.
+fn Mirror.start(seed: Int, players: [Text]) -> Mirror {
+  present = List.filled_by(players.size, seat => Seat(seat))
+  var mirror = Mirror { game: Game(seed, players.size), players, present }
+  news = "{players[0]} starts the game. To learn it, type: rules"
+  mirror.expect_report(news, :typed(0, "start"))
+  mirror
+}
+
+fn Mirror.people(self) -> List<Seat> { @present.filter(seat => not is_bot(@players[seat])) }
+
+// Expects that every person still here gets the news on time, and then their own board or the
+// ending, and that those who have left get nothing. They read together, so that this is done
+// before a bot's time has passed.
+fn Mirror.expect_report(edit self, news: Str, cause: Cause) {
   ending = story.of_ending(@game.scores(), @game.winners(), @players)
-  for seat, player in @players {
-    if not @present.has(seat) {
-      expect send(player, "look\n") == no_room
-      continue
+  _ = tasks.map(@people(), seat => {
+    player = @players[seat]
+    heard = match cause {
+      :typed(typist, line) if typist == seat => send(player, "{line}\n")
+      :typed(..) | :departure(_) => receive(player)
+      :timeout(limit) => await_timeout(player, @reported_ms, limit)
+      :bot => await_bot(player, @reported_ms)
     }
 
     rest = if @game.turn is none {
@@ -705,8 +722,13 @@ fn Mirror.expect_report(edit self, news: Str, cause: Seat, reply: Str) {
       @board_for(seat)
     }
 
-    expect "{if seat == cause { reply } else { "" }}{receive(player)}" == "\n{news}\n\n{rest}"
-  }
+    expect heard == "\n{news}\n\n{rest}"
+  })
+
+  @reported_ms = if cause is :departure(left_ms) { left_ms } else { heard_ms() }
+  _ = tasks.map_index(@players.size, seat => {
+    if not @present.has(seat) { expect send(@players[seat], "look\n") == no_room }
+  })
 }
 
 fn Mirror.time_on_turn(self) -> Duration { Duration.from_ms(checkpoint().at - @reported_ms) }
@@ -756,11 +778,10 @@ fn Mirror.play_line(edit self, seat: Seat, line: Str) -> Turn fails ExpectedRefu
 fn Mirror.try_move(edit self, seat: Seat, line: Str) {
   turn = @play_line(seat, line) catch refusal {
     expect send(@players[seat], "{line}\n") == refusal.reply
-    expect @players.all(player => receive(player) == "")
     return
   }
 
-  @expect_report(story.of_turn(turn, @players), seat, send(@players[seat], "{line}\n"))
+  @expect_report(story.of_turn(turn, @players), :typed(seat, line))
 }
 
 // The mirror's game and time don't change, so the server's mustn't either.
@@ -777,14 +798,22 @@ fn Mirror.say(self, speaker: Seat, text: Str) {
 fn Mirror.time_out(edit self, seat: Seat) {
   // These waits can add up to an hour, so the onlooker sends a blank line to keep their place.
   expect send("onlooker", "\n") == ""
-  reply = await_timeout(@players[seat], @reported_ms - read_pause.ms(), @time_limit(seat))
+  limit = @time_limit(seat)
   @away.push_unique(seat)
   @last_move = none
   turn = @game.play(seat, :discard(@game.view(seat).hand[0]))
-  @expect_report("{@players[seat]} is out of time.\n{story.of_turn(turn, @players)}", seat, reply)
+  news = "{@players[seat]} is out of time.\n{story.of_turn(turn, @players)}"
+  @expect_report(news, :timeout(limit))
+}
+
+fn Mirror.play_bot(edit self, seat: Seat) {
+  turn = @game.play(seat, bot.choose(@game.view(seat)))
+  @last_move = none
+  @expect_report(story.of_turn(turn, @players), :bot)
 }
 
 fn Mirror.leave(edit self, seat: Seat, hangs_up: Bool) {
+  left_ms = checkpoint().at
   if hangs_up {
     close(@players[seat])
     expect receive(@players[seat]) == welcome  // This is a new connection.
@@ -795,7 +824,7 @@ fn Mirror.leave(edit self, seat: Seat, hangs_up: Bool) {
   @game.leave(seat)
   @present.retain(other => other != seat)
   here = roll_call(@present.map(other => @players[other]))
-  @expect_report("{@players[seat]} leaves. {here}", seat, "")
+  @expect_report("{@players[seat]} leaves. {here}", :departure(left_ms))
 }
 
 fn random_move(view: View, edit rng: Rng) -> Text {
@@ -815,14 +844,7 @@ fn random_move(view: View, edit rng: Rng) -> Text {
 
 // Plays a game to its end among those in the room, and returns the names of those who stayed.
 fn play_mirrored(seed: Int, players: [Text], edit rng: Rng) -> List<Text> {
-  present = List.filled_by(players.size, seat => Seat(seat))
-  var mirror = Mirror { game: Game(seed, players.size), players, present }
-  mirror.expect_report(
-    "{players[0]} starts the game. To learn it, type: rules",
-    0,
-    send(players[0], "start\n"),
-  )
-
+  var mirror = Mirror.start(seed, players)
   while mirror.game.turn is some(seat) {
     anyone = mirror.present[rng.below(mirror.present.size)]
     match rng.below(43) {
@@ -836,6 +858,8 @@ fn play_mirrored(seed: Int, players: [Text], edit rng: Rng) -> List<Text> {
       13..=15 => mirror.say(anyone, random_move(mirror.game.view(anyone), edit rng))
       else => mirror.try_move(seat, random_move(mirror.game.view(seat), edit rng))
     }
+
+    expect tasks.map(players, player => receive(player)).all(heard => heard == "")
   }
 
   mirror.present.map(seat => players[seat])
@@ -1116,31 +1140,6 @@ fn roll_call(names: [Text]) -> Text {
   "Here: {names.map(name => "{name}{if is_bot(name) { " (bot)" } else { "" }}").join(", ")}."
 }
 
-fn Mirror.people(self) -> List<Seat> { @present.filter(seat => not is_bot(@players[seat])) }
-
-// Like `expect_report`, but done before a bot's time has passed. `typist` sends `line` to cause
-// the news, and if that's none, it has to be a bot's turn.
-fn Mirror.expect_promptly(edit self, news: Str, typist: Seat?, line: Str) {
-  ending = story.of_ending(@game.scores(), @game.winners(), @players)
-  arrivals_ms = tasks.map(@people(), seat => {
-    reply = write_bytes(@players[seat], if seat == typist { line } else { "" }, 4s)
-    rest = if @game.turn is none {
-      "{ending}\nTo play again, type: start\n"
-    } else {
-      @board_for(seat)
-    }
-
-    expect reply.bytes().utf8_lossy() == "\n{news}\n\n{rest}"
-    checkpoint().at
-  })
-
-  if typist is none {
-    expect arrivals_ms.all(ms => 1000 <= ms - @reported_ms <= 3000)
-  }
-
-  @reported_ms = checkpoint().at
-}
-
 test "in any seats, bots play from their own views, and people are told no more than usual" (
   seed: Int,
   player_count: PlayerCount,
@@ -1154,25 +1153,14 @@ test "in any seats, bots play from their own views, and people are told no more 
       players.push(name)
     }
 
-    present = List.filled_by(player_count, seat => Seat(seat))
-    var mirror = Mirror { game: Game(seed, player_count), players, present }
-    for seat in mirror.people() { _ = receive(players[seat]) }
-    mirror.expect_promptly("p0 starts the game. To learn it, type: rules", 0, "start\n")
-
+    for person in players.filter(name => not is_bot(name)) { _ = receive(person) }
+    var mirror = Mirror.start(seed, players)
     var played_lines = List.filled(player_count, Text("swap"))
-    while mirror.game.turn is some(seat) {
+    while mirror.game.turn is some(seat) and not mirror.people().is_empty() {
       if rng.below(30) == 0 {
-        leaver = mirror.people()[rng.below(mirror.people().size)]
-        mirror.game.leave(leaver)
-        mirror.present.retain(other => other != leaver)
-        expect send(players[leaver], "leave\n") == "You leave tea.\n"
-        if mirror.people().is_empty() { break }
-        here = roll_call(mirror.present.map(other => players[other]))
-        mirror.expect_promptly("{players[leaver]} leaves. {here}", leaver, "")
+        mirror.leave(mirror.people()[rng.below(mirror.people().size)], hangs_up: false)
       } else if is_bot(players[seat]) {
-        turn = mirror.game.play(seat, bot.choose(mirror.game.view(seat)))
-        mirror.last_move = none
-        mirror.expect_promptly(story.of_turn(turn, players), none, "")
+        mirror.play_bot(seat)
       } else {
         // A person often tries their own last move again, sooner or later.
         is_again = rng.below(2) == 0
@@ -1189,7 +1177,7 @@ test "in any seats, bots play from their own views, and people are told no more 
         }
 
         played_lines[seat] = line
-        mirror.expect_promptly(story.of_turn(turn, players), seat, "{line}\n")
+        mirror.expect_report(story.of_turn(turn, players), :typed(seat, line))
       }
     }
 
