@@ -1,65 +1,29 @@
 // These tests run the real main on a simulated network and clock.
 import random { Rng }
 import tasks
-import server/scenarios { checkpoint, close, send_sigterm, wait, write_bytes, write_bytes_until }
+import server/scenarios { checkpoint, close, send_sigterm, wait, write_bytes }
 import ./board
 import ./bot
 import ./command { Command }
 import ./deal { PlayerCount }
-import ./game { Card, Game, Move, Seat, Turn, View }
-import ./market { Side }
+import ./game { Game, Move, Seat, Turn }
 import ./story
-
-const welcome = "Welcome to Two Dumpling Queues! Type: join ROOM NAME, or help\n"
-const not_a_command = "No: That isn't a command. Type: help\n"
-const silence_goodbye = "You've been silent for too long. Goodbye.\n"
-const too_few = "No: A game needs at least 2 players. To add a bot, type: bot NAME\n"
-const name_taken = "No: Someone in that room has that name.\n"
-const mid_game = "No: That room is in the middle of a game.\n"
-const no_room = "No: You aren't in a room. Type: join ROOM NAME\n"
-const no_such_bot = "No: There's no bot of that name here.\n"
-const too_many_joins = "No: Too many have come and gone in that room. Try again in a second.\n"
-const room_full = "No: That room is full.\n"
-const no_text = "No: Type: say TEXT\n"
-const unshowable = "No: That can't be shown.\n"
-const too_much_talk = "No: That's too much talk at once. Try again in a few seconds.\n"
-const warning = "You have 20 seconds. For the full 3 minutes, type: look\n"
-const just_made = "No: You've just made that move. Try again in a few seconds.\n"
-const no_game = "No: There's no game yet. Type: start\n"
-const too_long = "No: That line is too long.\n"
-const not_your_turn = "No: It isn't your turn.\n"
+import ./scenes/helpers {
+  ann_with_bots, await_bot, await_timeout, expect_both_hear, expect_room_closed, first_discard,
+  flood, gather, heard_ms, is_bot, is_closed_for_silence, is_undisturbed, longest_say, parse_move,
+  random_move, receive, roll_call, send, send_to_room, sit_out_game, start_game,
+}
+import ./scenes/replies {
+  just_made, mid_game, name_taken, no_game, no_room, no_such_bot, no_text, not_a_command,
+  not_your_turn, room_full, silence_goodbye, too_few, too_long, too_many_joins, too_much_talk,
+  unshowable, warning, welcome,
+}
 
 // Runs the scene against a new server. With no seed, each of its games is dealt at random.
-fn with_server(seed: Int? = 1, scene: fn()) {
+pub fn with_server(seed: Int? = 1, scene: fn()) {
   var settings: List<Text> = ["--listen", "127.0.0.1:8090"]
   if seed is some(number) { settings.append(["--seed", "{number}"]) }
   scenarios.run(main, settings: settings, scene)
-}
-
-// Sends text on the named connection, which stays open, and returns what arrives within a second.
-fn send(connection: Str, text: Str) -> Text {
-  write_bytes(connection, text, 1s).bytes().utf8_lossy()
-}
-
-fn receive(connection: Str) -> Text { send(connection, "") }
-
-// A read ends once nothing has arrived for 100 ms, and the simulated client notices that up to
-// 60 ms late. So `heard_ms` is never early, and is late by `reading_error` at most.
-const read_pause = 100ms
-const reading_error = 60ms
-
-// When the reply that has just been read arrived.
-fn heard_ms() -> Int { checkpoint().at - read_pause.ms() }
-
-// Sends one player's text while they all read, and returns what each hears.
-fn send_to_room(players: [Text], sender: Str, text: Str) -> List<Text> {
-  tasks.map(players, player => send(player, if player == sender { text } else { "" }))
-}
-
-// Seats each player in the room, on a connection of the same name, and reads what they're told.
-fn gather(room: Str, players: [Text]) {
-  for player in players { _ = send(player, "join {room} {player}\n") }
-  for player in players { _ = receive(player) }
 }
 
 test "a room hears who comes and goes, and other rooms don't" with scenarios {
@@ -220,17 +184,6 @@ test "only a client without a seat is dropped for ten minutes of silence" with s
   })
 }
 
-// Whether the connection is still open, and has been sent nothing since it was last read.
-fn is_undisturbed(connection: Str) -> Bool {
-  reply = write_bytes(connection, "", 1s)
-  reply.bytes().is_empty() and not reply.is_closed()
-}
-
-fn is_closed_for_silence(connection: Str) -> Bool {
-  reply = write_bytes(connection, "", 1s)
-  reply.bytes().ends_with(silence_goodbye) and reply.is_closed()
-}
-
 test "an hour of silence in a room ends the connection, and frees its name" with scenarios {
   with_server(() => {
     gather("tea", ["ann"])
@@ -369,15 +322,6 @@ test "a shutdown doesn't wait for a seated player" with scenarios {
     elapsed_ms = checkpoint().at - since.at
     expect elapsed_ms < 1000
   })
-}
-
-// With seed 1, Ann's relatives are Hana, Fen, Arlo and Yuki, and Bob's are Cora, Wen,
-// Omar and Mei. Omar is at B4, with his child Mei behind him. Returns Ann's board.
-fn start_game() -> Text {
-  gather("tea", ["ann", "bob"])
-  _ = send("ann", "start\n")
-  _ = receive("bob")
-  send("ann", "look\n")
 }
 
 test "a game needs two players, and then its room is closed" with scenarios {
@@ -747,12 +691,6 @@ fn Mirror.look(edit self, seat: Seat) {
   expect send(@players[seat], "look\n") == @board_for(seat)
 }
 
-fn parse_move(line: Str) -> Move {
-  request = command.parse(line) catch _ { panic("not a command: {line}") }
-  :play(move) = request else panic("not a move: {line}")
-  move
-}
-
 fn Mirror.time_since_move(self) -> Duration { Duration.from_ms(checkpoint().at - @last_move_ms) }
 
 // Plays a line that a person is about to send.
@@ -827,21 +765,6 @@ fn Mirror.leave(edit self, seat: Seat, hangs_up: Bool) {
   @expect_report("{@players[seat]} leaves. {here}", :departure(left_ms))
 }
 
-fn random_move(view: View, edit rng: Rng) -> Text {
-  names = (view.lanes[0].queue + view.lanes[1].queue).filter_map(
-    place => if place is :customer(person) { person.name } else { none }
-  )
-  one = names[rng.below(names.size)].name
-  other = names[rng.below(names.size)].name
-  card = Card.all[rng.below(Card.all.size)]
-  if rng.below(8) == 0 { return "discard {card.name}" }
-  match card {
-    :swap => "swap"
-    :save => "save {one} {Side.all[rng.below(2)].name}{3 + rng.below(3)}"
-    :invite => "invite {one} {other}"
-  }
-}
-
 // Plays a game to its end among those in the room, and returns the names of those who stayed.
 fn play_mirrored(seed: Int, players: [Text], edit rng: Rng) -> List<Text> {
   var mirror = Mirror.start(seed, players)
@@ -880,19 +803,6 @@ test "each player is sent their own view and refusals, the room's news, and noth
     if stayers.size >= 2 { _ = play_mirrored(seed, stayers, edit rng) }
     expect receive("onlooker") == ""
   })
-}
-
-// Expects that a newcomer, on the connection "new", can take this name in "tea" and is alone there.
-fn expect_room_closed(name: Str) {
-  expect send("new", "join tea {name}\n") == welcome + "{name} joins tea. Here: {name}.\n"
-}
-
-// Seats Ann in the room "tea", and then these bots.
-fn ann_with_bots(bots: [Text]) {
-  gather("tea", ["ann"])
-  for name in bots {
-    expect send("ann", "bot {name}\n").starts_with("ann seats {name}, a bot.")
-  }
 }
 
 test "a bot is seated as a person would be, and marked in every list" with scenarios {
@@ -943,14 +853,6 @@ test "bots are never closed for silence, but go when the last person is" with sc
     expect is_closed_for_silence("bob")
     expect_room_closed("kit")
   })
-}
-
-// Expects to hear nothing for a second after `since_ms`, and then a turn before three have passed.
-// Returns that turn's report, and what follows it.
-fn await_bot(connection: Str, since_ms: Int) -> Text {
-  text = write_bytes(connection, "", 4s).bytes().utf8_lossy()
-  expect 1000 <= heard_ms() - since_ms <= 3000
-  text
 }
 
 // Ann makes a move, and this returns what she's told of Kit's answer.
@@ -1041,13 +943,6 @@ test "a bot's time starts again if someone leaves" with scenarios {
   })
 }
 
-// Reads until the end of a game.
-fn sit_out_game(connection: Str, opening: Str) -> Text {
-  write_bytes_until(connection, opening, 3h, so_far => so_far.bytes().contains("Game over."))
-    .bytes()
-    .utf8_lossy()
-}
-
 test "a bot beats a silent player, who still has an hour after the game" with scenarios {
   with_server(() => {
     ann_with_bots(["kit"])
@@ -1131,13 +1026,6 @@ test "of five who join a room of bots at once, four get a seat" with scenarios {
     expect receive("ann").lines().filter_map(line => line.strip_suffix(" gives up its seat."))
       == ["b4", "b3", "b2", "b1"]
   })
-}
-
-// In these mirrored games, a bot's name begins with "b", and a person's with "p".
-fn is_bot(name: Str) -> Bool { name.starts_with("b") }
-
-fn roll_call(names: [Text]) -> Text {
-  "Here: {names.map(name => "{name}{if is_bot(name) { " (bot)" } else { "" }}").join(", ")}."
 }
 
 test "in any seats, bots play from their own views, and people are told no more than usual" (
@@ -1233,12 +1121,6 @@ test "whoever comes and goes, a room holds just whom it should, and never only b
       }
     }
   })
-}
-
-// Expects that Ann and Bob each hear just these lines when the speaker sends the text.
-fn expect_both_hear(speaker: Str, text: Str, lines: Str) {
-  expect send(speaker, text) == lines
-  expect receive(if speaker == "ann" { "bob" } else { "ann" }) == lines
 }
 
 test "talk is heard by those in the room at the time, and nobody else" with scenarios {
@@ -1359,15 +1241,6 @@ test "talking starts the speaker's hour again, but not a listener's" with scenar
   })
 }
 
-const longest_say = "say {"x".repeat(252)}\n"
-
-// Sends `count` of the longest lines, reading as it goes, and returns the replies.
-fn flood(speaker: Str, count: Int) -> Text {
-  var replies = ""
-  for _ in 0..count / 100 { replies.add(send(speaker, longest_say.repeat(100))) }
-  replies
-}
-
 test "a flood of talk can't get a player cut off, or cost them their turn" with scenarios {
   with_server(() => {
     _ = start_game()
@@ -1454,16 +1327,6 @@ test "talk fits on a slow link even with four strangers who start games together
       link.expect_to_keep_up()
     }
   })
-}
-
-// Expects to hear nothing for `limit` after `since_ms`, and then within a second that someone is
-// out of time. Returns that report, and what follows it.
-fn await_timeout(connection: Str, since_ms: Int, limit: Duration) -> Text {
-  text = write_bytes(connection, "", 4m).bytes().utf8_lossy()
-  waited = Duration.from_ms(heard_ms() - since_ms)
-  expect limit - reading_error <= waited <= limit + 1s + reading_error
-  expect text.contains(" is out of time.\n")
-  text
 }
 
 // Ann runs out of time on her first turn, and Bob takes two minutes over his. Returns when her
@@ -1564,12 +1427,6 @@ test "an away player's time starts again if someone leaves" with scenarios {
     expect receive("ann").ends_with(if line == "" { warning } else { "Your turn.\n" })
     _ = await_timeout("ann", left_ms, limit)
   })
-}
-
-// The line that discards the first card on a board.
-fn first_discard(board_text: Str) -> Text {
-  cards = board_text.cut_text("Your cards: ").1 else panic("no cards")
-  "discard {cards.cut(',').0}\n"
 }
 
 test "silent players cost one full turn and then 20 seconds each, and the rest keep 3 minutes" (
