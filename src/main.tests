@@ -1,7 +1,8 @@
 // A scene runs the real main on a simulated network and clock. These are about the process as a
 // whole, and scenes/ has a file for each other subject.
-import server/scenarios { checkpoint, send_sigterm }
-import ./scenes/helpers { gather, receive, send }
+import server/scenarios { checkpoint, send_sigterm, write_bytes }
+import ./scenes/helpers { gather, receive, send, start_game }
+import ./scenes/replies { welcome }
 
 // Runs the scene against a new server. With no seed, each of its games is dealt at random.
 pub fn with_server(seed: Int? = 1, scene: fn()) {
@@ -33,5 +34,20 @@ test "a shutdown doesn't wait for a seated player" with scenarios {
     expect since.exit_codes() == [0]
     elapsed_ms = checkpoint().at - since.at
     expect elapsed_ms < 1000
+  })
+}
+
+test "a shutdown says goodbye to everyone, in a game or outside a room" with scenarios {
+  with_server(() => {
+    _ = start_game()
+    expect receive("cy") == welcome
+    since = checkpoint()
+    send_sigterm()
+    for client in ["ann", "bob", "cy"] {
+      reply = write_bytes(client, "", 1s)
+      expect reply.bytes() == "The server is shutting down. Goodbye.\n" and reply.is_closed()
+    }
+
+    expect since.exit_codes() == [0]
   })
 }

@@ -24,6 +24,13 @@ test "a newcomer's slips are forgiven too" with scenarios {
   })
 }
 
+test "a newcomer is told what a name may be, and can read the rules" with scenarios {
+  with_server(() => {
+    expect send("cy", "join tea! cy\n") == welcome + "No: A name is 1 to 12 letters or digits.\n"
+    expect send("cy", "rules\n").starts_with("Two queues lead to two carts")
+  })
+}
+
 test "an unknown line of up to 256 bytes is just refused, before the first command as after it" (
   junk: List<u8>,
 ) with scenarios {
@@ -63,6 +70,14 @@ test "a player who is partway through an overlong line is told of their turn" wi
     expect send("bob", "x".repeat(300)) == ""
     _ = send("ann", "discard save\n")
     expect receive("bob").ends_with("Your turn.\n")
+  })
+}
+
+test "a newcomer whose first line is overlong is told to reconnect" with scenarios {
+  with_server(() => {
+    reply = write_bytes("cy", "{"x".repeat(257)}\n", 1s)
+    expect reply.bytes() == welcome + "No: That isn't a command. Reconnect, and type: help\n"
+    expect reply.is_closed()
   })
 }
 

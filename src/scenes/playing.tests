@@ -1,8 +1,8 @@
 // What players are shown and told in a game.
 import tasks
-import server/scenarios { close }
+import server/scenarios { close, wait }
 import ../main { with_server }
-import ./helpers { first_discard, gather, receive, send, start_game }
+import ./helpers { first_discard, gather, receive, send, send_to_room, start_game }
 import ./replies { not_your_turn }
 
 fn starred(board: Str) -> List<Text> {
@@ -67,6 +67,40 @@ test "scores stay on one line at 80 columns, but not at 81" with scenarios {
   })
 }
 
+test "a stool brings its guest over, and the room learns whose relatives were served"
+    with scenarios {
+  with_server(() => {
+    _ = start_game()
+    _ = send("ann", "save fen a4\n")
+    _ = send("bob", "discard save\n")
+    _ = send("ann", "discard swap\n")
+    expect send("bob", "discard swap\n").contains("""
+      bob discards a swap.
+        Cart A: Fen hurries over to ann's stool.
+        Cart A: Fen leaves hungry. That's ann's relative: +0.
+        Cart B: Omar settles for chive. That's bob's relative: +1.
+        Cart B: Mei settles for shrimp. That's bob's relative: +1.
+
+      """)
+  })
+}
+
+test "a player is told why a place can't be saved, and keeps their turn" with scenarios {
+  with_server(() => {
+    before = start_game()
+    for (line, reason) in [
+      ("save nobody a4", "No customer has that name."),
+      ("save fen c4", "A place is a queue and a number, such as a4 or b6."),
+      ("save fen a3", "In that queue you can save a place from 4 to 10."),
+      ("save tao a4", "Tao isn't in either queue."),
+    ] {
+      expect send("ann", "{line}\n") == "No: {reason}\n"
+    }
+
+    expect send("ann", "look\n") == before and before.ends_with("Your turn.\n")
+  })
+}
+
 test "a refused move changes nothing, and only its player hears of it" with scenarios {
   with_server(() => {
     _ = start_game()
@@ -98,18 +132,35 @@ test "players who act at once start one game, and take one turn" with scenarios 
   })
 }
 
+// Whoever `heard` that it's their turn discards their first card. Returns what each hears next.
+fn discard_on_turn(players: [Text], heard: [Text]) -> List<Text> {
+  seat = heard.find_where(text => text.ends_with("Your turn.\n")) else panic("nobody's turn")
+  send_to_room(players, players[seat], first_discard(heard[seat]))
+}
+
 test "a game is played to its end, and the room can play again" with scenarios {
   with_server(() => {
     var seen: List<Text> = [start_game(), ""]
     players: List<Text> = ["ann", "bob"]
-    while not seen[0].contains("Game over") {
-      seat = seen.find_where(text => text.ends_with("Your turn.\n")) else panic("nobody's turn")
-      seen[seat] = send(players[seat], first_discard(seen[seat]))
-      seen[1 - seat] = receive(players[1 - seat])
-    }
-
+    while not seen[0].contains("Game over") { seen = discard_on_turn(players, seen) }
     expect seen[0] == seen[1] and seen[0].contains("Day 2 is over")
     expect send("bob", "start\n").contains("Day 1 of 2. Scores: ann 0, bob 0\n")
+  })
+}
+
+test "tied players share the win" with scenarios {
+  players: List<Text> = ["ann", "bob"]
+  with_server(seed: 10, () => {
+    gather("tea", players)
+    var heard = send_to_room(players, "ann", "start\n")
+    for _ in 0..16 {
+      wait(3s)
+      heard = discard_on_turn(players, heard)
+    }
+
+    for text in heard {
+      expect text.contains("\nGame over. Scores: ann 7, bob 7. ann and bob share the win!\n")
+    }
   })
 }
 

@@ -1,13 +1,13 @@
 // A move that's sent twice.
 import random
 import tasks
-import server/scenarios { checkpoint, wait }
+import server/scenarios { checkpoint, wait, write_bytes }
 import ../deal { PlayerCount }
 import ../game { Game }
 import ../main { with_server }
 import ../story
 import ./helpers { gather, parse_move, random_move, receive, send, send_to_room, start_game }
-import ./replies { just_made, not_your_turn, too_long }
+import ./replies { just_made, not_a_command, not_your_turn, too_long }
 
 // Plays until Bob's move will end day 1. He opens day 2, so the turn after that is his too.
 fn with_bob_to_end_day(scenario: fn()) {
@@ -77,6 +77,19 @@ test "two different moves that are sent together are both played" with scenarios
   })
 }
 
+test "using a card repeats using it, but doesn't repeat discarding it" with scenarios {
+  first = each("discard swap", "swap")
+  with_bob_to_end_day(() => {
+    heard = send("bob", "{first}\nswap\n")
+    day_two = heard.cut_text("Day 1 is over, and the carts pack up.").1 else panic("no day's end")
+    if first == "swap" {
+      expect day_two.ends_with("Your turn.\n{just_made}")
+    } else {
+      expect day_two.contains("\nbob swaps the tails at the crossing.\n  Cart A: Fen buys pork.")
+    }
+  })
+}
+
 test "within a day, a repeat is out of turn, and the next player may make that move"
     with scenarios {
   with_server(() => {
@@ -139,5 +152,18 @@ test "a repeat is held to the size of any other line, and is run only once it's 
     _ = start_game()
     heard = send("ann", "discard save\n{again}") + send("ann", rest)
     expect heard.ends_with("Waiting for bob.\n{refusal}")
+  })
+}
+
+test "lines that arrive with a move are each run once, in order, and none after a quit"
+    with scenarios {
+  with_server(() => {
+    _ = start_game()
+    lines = "discard save\nsay 1\nswap\nswap\nswap\n\nswap\nhlep\nswap\nquit\nsay 2\n"
+    reply = write_bytes("ann", lines, 1s)
+    refusals = not_your_turn.repeat(4) + not_a_command + not_your_turn
+    expect reply.bytes().ends_with("Waiting for bob.\nann says: 1\n{refusals}Goodbye.\n")
+    expect reply.is_closed()
+    expect not receive("bob").contains("ann says: 2")
   })
 }

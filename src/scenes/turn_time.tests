@@ -107,6 +107,16 @@ test "a look gives back the 3 minutes, until they run out again" with scenarios 
   })
 }
 
+test "a look during a rival's turn brings a player back" with scenarios {
+  with_server(() => {
+    _ = start_game()
+    wait(181s)
+    expect send("ann", "look\n").starts_with("\nann is out of time.\n")
+    began_ms = bob_discards("swap", "Your turn.\n")
+    _ = await_timeout("ann", began_ms, 3m)
+  })
+}
+
 test "talk, help and a refused move don't bring a player back" with scenarios {
   with_server(() => {
     began_ms = ann_walks_away()
@@ -143,6 +153,21 @@ test "an away player's time starts again if someone leaves" with scenarios {
     _ = send("cy", "leave\n")
     expect receive("ann").ends_with(if line == "" { warning } else { "Your turn.\n" })
     _ = await_timeout("ann", left_ms, limit)
+  })
+}
+
+test "an away player who is left alone wins, and isn't warned again" with scenarios {
+  with_server(() => {
+    _ = ann_walks_away()
+    _ = send("bob", "leave\n")
+    expect receive("ann") == """
+
+      bob leaves. Here: ann.
+
+      Game over. Scores: ann 0, bob 0. ann wins!
+      To play again, type: start
+
+      """
   })
 }
 
