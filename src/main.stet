@@ -6,8 +6,8 @@ import cli
 import net
 import tasks
 import server/listener
+import ./connection
 import ./hall { Shared }
-import ./talk
 
 data Options is cli.Cli {
   listen: net.Address,  // where players connect
@@ -21,10 +21,10 @@ fn main() {
     has_listened = listener.serve(
       address.host,
       address.port,
-      talk.options,
+      connection.options,
       port => Console.line("listening on {address.line_with_port(port)}"),
-      connection => talk.handle_connection(edit connection),
-      talk.send_goodbye,
+      client => connection.handle(edit client),
+      connection.send_goodbye,
       background: hall.keep_time,
     )
     if not has_listened { tasks.quit(1) }

@@ -26,7 +26,7 @@ fn disconnect(id: ClientId) {
   shared_state.change(Shared, (state, tx) => state.disconnect(edit tx, id))
 }
 
-pub fn handle_connection(edit connection: listener.Connection) {
+pub fn handle(edit connection: listener.Connection) {
   // The only wait for a client's input is one that also ends when there's news for them.
   claim never uses network.io except [listener.Connection.read_line_or, listener.Connection.send]
 
@@ -140,7 +140,7 @@ fn tell(id: ClientId, message: Str) {
 
 fn refuse(id: ClientId, reason: Str) { tell(id, "No: {reason}") }
 
-// The listener calls this whenever a connection ends, unless handle_connection returned normally.
+// The listener calls this whenever a connection ends, unless `handle` returned normally.
 pub fn send_goodbye(socket: net.Conn, reason: listener.EndReason) {
   match reason {
     :full => _ = Net.write(socket, "The market is full. Try again later.\n")
