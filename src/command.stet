@@ -33,6 +33,9 @@ pub type Command =
 // A `misused` line begins as a command does, and holds advice on how to finish it.
 pub type BadLine = unknown | too_long | misused(Text)
 
+// Why a command was refused, in words for the player who sent it.
+pub data Refused { reason: Text }
+
 pub const help = """
   Commands:
     join ROOM NAME       sit down in a room, which opens if it's new

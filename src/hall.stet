@@ -3,23 +3,11 @@
 import rate_limit { Bucket, BucketLimit }
 import shared_state { SharedState, Table, Tx, Visitor }
 import tasks
-import ./board
-import ./bot
-import ./command { Label, Remark }
-import ./deal { PlayerCount, max_players, min_players }
-import ./game { Game, Move, Seat, Turn }
-import ./story
+import ./command { Label, Refused, Remark }
+import ./deal { max_players, min_players }
+import ./game { Move }
+import ./sitting { Occupant, Sitting }
 
-const turn_time = 3m
-const away_turn_time = 20s
-const away_warning = "You have 20 seconds. For the full 3 minutes, type: look"
-
-// Whoever ends a day may open the next, so a move that's sent twice isn't always out of turn.
-const repeat_time = 2s
-
-// A bot has to move 1 to 3 seconds into its turn. These leave a margin at both ends, and most of it
-// for a busy server.
-const bot_pause = 1250ms
 const bot_check_interval = 500ms
 
 const seated_timeout = 1h  // How long a client may be silent in a room with no game going on.
@@ -47,20 +35,6 @@ type Client { outbox: Outbox = Outbox {}, room: Label? = none, silent_since: Mon
 
 type Member { client: ClientId?, name: Label, talk: Bucket }  // A bot has no client.
 type Room { members: List<Member> = [], sitting: Sitting? = none, joins: Bucket, talk: Bucket }
-
-// A game in progress. `players` has the name in each seat, including those who have left.
-type Sitting {
-  game: Game,
-  players: List<Text>,
-  shown_at: MonotonicTime,
-  away: Set<Seat> = Set(),  // The people who have run out of time, and not moved or looked since.
-  last_move: TypedMove? = none,  // This is none if the game's last move was a bot's or a timeout's.
-}
-
-type TypedMove { seat: Seat, move: Move, typed_at: MonotonicTime }
-
-// Why a command was refused, in words for the player who sent it.
-pub data Refused { reason: Text }
 
 pub shared port Shared = SharedState<Hall>
 
@@ -152,16 +126,6 @@ fn Room.name_of(self, id: ClientId) -> Text {
   claim @members.any(member => member.client == id and member.name == result)
 
   (@members.first_where(member => member.client == id) else panic("not in their room")).name
-}
-
-fn Sitting.seat_of(self, name: Text) -> Seat {
-  @players.find(name) else panic("nobody joins a room during its game")
-}
-
-fn Sitting.board_for(self, name: Text) -> Text {
-  seat = @seat_of(name)
-  drawn = board.draw(@game.view(seat), @players)
-  if @game.turn == seat and @away.has(seat) { "{drawn}\n{away_warning}" } else { drawn }
 }
 
 fn Room.refuse_during_game(self) fails Refused {
@@ -304,7 +268,7 @@ fn Hall.vacate(edit self, edit tx: Tx, id: ClientId, room_name: Str) {
   if room.members.all(member => member.is_bot()) { return @rooms.remove(room_name) }
   news = "{leaver.name} leaves. {room.roll_call()}"
   edit sitting = room.sitting else return @tell_room(edit tx, room_name, news)
-  sitting.game.leave(sitting.seat_of(leaver.name))
+  sitting.leave(leaver.name)
   @report(edit tx, room_name, news)
 }
 
@@ -313,12 +277,15 @@ pub fn Hall.start(edit self, edit tx: Tx, id: ClientId) fails Refused {
   seed = @seed else Random.below(Int.max_value())
   edit room = @rooms.at_to_edit(room_name)
   if room.sitting is not none { fail Refused { reason: "The game has already started." } }
-  player_count = PlayerCount.of(room.members.size) else fail Refused {
-    reason: "A game needs at least {min_players} players. To add a bot, type: bot NAME",
+  if room.members.size < min_players {
+    fail Refused {
+      reason: "A game needs at least {min_players} players. To add a bot, type: bot NAME",
+    }
   }
 
   players = room.members.map(member => Text(member.name))
-  room.sitting = Sitting { game: Game(seed, player_count), players, shown_at: Clock.monotonic() }
+  occupants = room.members.map(member => if member.is_bot() { Occupant.bot } else { :person })
+  room.sitting = Sitting(seed, players, occupants)
   news = "{room.name_of(id)} starts the game. To learn it, type: rules"
   @report(edit tx, room_name, news)
 }
@@ -329,37 +296,8 @@ pub fn Hall.look(edit self, edit tx: Tx, id: ClientId) fails Refused {
   edit room = @rooms.at_to_edit(@room_of(id))
   name = room.name_of(id)
   edit sitting = room.sitting else fail no_game
-  sitting.away.swap_remove(sitting.seat_of(name))
-  @tell(edit tx, id, sitting.board_for(name))
-}
-
-fn Sitting.is_repeat(self, seat: Seat, move: Move, now: MonotonicTime) -> Bool {
-  last = @last_move else return false
-  last.seat == seat and last.move == move and now - last.typed_at < repeat_time
-}
-
-fn Sitting.play_typed(edit self, seat: Seat, move: Move, now: MonotonicTime) -> Turn fails Refused {
-  claim if fails { identical(self, old self) }
-
-  // A move is remembered, and can't be made again for 2 seconds. Only the game refuses any other.
-  claim if succeeds { @last_move == TypedMove { seat, move, typed_at: now } }
-  claim if old @last_move is some(last)
-      and (last.seat, last.move) == (seat, move)
-      and now - last.typed_at < 2s {
-    fails
-  } else if game.refusal_of(old @game, seat, move) returns refusal {
-    succeeds == (refusal is none)
-  }
-
-  // Every other refusal comes first.
-  if @is_repeat(seat, move, now) and game.refusal_of(@game, seat, move) is none {
-    fail Refused { reason: "You've just made that move. Try again in a few seconds." }
-  }
-
-  turn = @game.play(seat, move) catch refusal { fail Refused { reason: story.of_refusal(refusal) } }
-  @last_move = TypedMove { seat, move, typed_at: now }
-  @away.swap_remove(seat)
-  turn
+  shown = sitting.look(name)
+  @tell(edit tx, id, shown)
 }
 
 pub fn Hall.play(edit self, edit tx: Tx, id: ClientId, move: Move) fails Refused {
@@ -367,61 +305,34 @@ pub fn Hall.play(edit self, edit tx: Tx, id: ClientId, move: Move) fails Refused
   edit room = @rooms.at_to_edit(room_name)
   name = room.name_of(id)
   edit sitting = room.sitting else fail no_game
-  turn = sitting.play_typed(sitting.seat_of(name), move, Clock.monotonic())
-  @report(edit tx, room_name, story.of_turn(turn, sitting.players))
+  news = sitting.play(name, move)
+  @report(edit tx, room_name, news)
 }
 
-fn Sitting.is_overdue(self, now: MonotonicTime) -> Bool {
-  is_away = @game.turn is some(seat) and @away.has(seat)
-  now - @shown_at >= if is_away { away_turn_time } else { turn_time }
-}
-
-pub fn Hall.overdue_rooms(self, now: MonotonicTime) -> List<Text> {
+fn Hall.overdue_rooms(self, now: MonotonicTime) -> List<Text> {
   @rooms.keys_where((_, room) => room.sitting is some(sitting) and sitting.is_overdue(now))
 }
 
 // Discards a card for a player who is out of time. They may have moved since their room was listed.
-pub fn Hall.hurry(edit self, edit tx: Tx, room_name: Str) {
+fn Hall.hurry(edit self, edit tx: Tx, room_name: Str) {
   edit room = @rooms.get_to_edit(room_name) else return
   edit sitting = room.sitting else return
   if not sitting.is_overdue(Clock.monotonic()) { return }
-
-  seat = sitting.game.turn else panic("a sitting ends with its game")
-  card = sitting.game.view(seat).hand[0]
-  turn = sitting.game.play(seat, :discard(card)) catch _ { panic("a discard is always allowed") }
-  sitting.last_move = none
-  name = sitting.players[seat]
-  if room.members.any(member => member.name == name and not member.is_bot()) {
-    sitting.away.add(seat)
-  }
-
-  news = "{name} is out of time.\n{story.of_turn(turn, sitting.players)}"
+  news = sitting.time_out()
   @report(edit tx, room_name, news)
 }
 
-fn Room.is_bot_due(self, now: MonotonicTime) -> Bool {
-  sitting = @sitting else return false
-  now - sitting.shown_at >= bot_pause
-    and @members.any(
-      member => member.is_bot() and sitting.game.turn == sitting.seat_of(member.name)
-    )
-}
-
 fn Hall.rooms_with_bot_due(self, now: MonotonicTime) -> List<Text> {
-  @rooms.keys_where((_, room) => room.is_bot_due(now))
+  @rooms.keys_where((_, room) => room.sitting is some(sitting) and sitting.is_bot_due(now))
 }
 
 // Takes a bot's turn. Someone may have left since its room was listed.
 fn Hall.play_bot(edit self, edit tx: Tx, room_name: Str) {
   edit room = @rooms.get_to_edit(room_name) else return
-  if not room.is_bot_due(Clock.monotonic()) { return }
-
-  edit sitting = room.sitting else panic("a bot is only due in a game")
-  seat = sitting.game.turn else panic("a sitting ends with its game")
-  move = bot.choose(sitting.game.view(seat))
-  turn = sitting.game.play(seat, move) catch _ { panic("a bot's move is always legal") }
-  sitting.last_move = none
-  @report(edit tx, room_name, story.of_turn(turn, sitting.players))
+  edit sitting = room.sitting else return
+  if not sitting.is_bot_due(Clock.monotonic()) { return }
+  news = sitting.play_bot()
+  @report(edit tx, room_name, news)
 }
 
 fn Hall.is_forgotten(self, client: Client, now: MonotonicTime) -> Bool {
@@ -448,11 +359,10 @@ fn Hall.hang_up(edit self, edit tx: Tx, id: ClientId) {
 // shows each player their own board, or ends a game that's over.
 fn Hall.report(edit self, edit tx: Tx, room_name: Str, news: Str) {
   edit current = @rooms.at_to_edit(room_name).sitting else panic("only a game is reported on")
-  current.shown_at = Clock.monotonic()
+  current.restart_turn_time()
   sitting = copy current
   @tell_room(edit tx, room_name, "\n{news}\n")
-  if sitting.game.turn is none {
-    ending = story.of_ending(sitting.game.scores(), sitting.game.winners(), sitting.players)
+  if sitting.ending() is some(ending) {
     @rooms.at_to_edit(room_name).sitting = none
     for id in @rooms.at(room_name).clients() { @restart_silence(id) }
     return @tell_room(edit tx, room_name, "{ending}\nTo play again, type: start")
