@@ -3,8 +3,9 @@ import net
 import shared_state
 import tasks
 import server/listener
+import ./client { ClientId }
 import ./command { BadLine, Command }
-import ./hall { ClientId, Shared }
+import ./hall { Shared }
 
 const max_line_size = 256
 const unseated_timeout = 10m

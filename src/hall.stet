@@ -3,6 +3,7 @@
 import rate_limit { Bucket, BucketLimit }
 import shared_state { SharedState, Table, Tx, Visitor }
 import tasks
+import ./client { Client, ClientId, Outbox }
 import ./command { Label, Refused, Remark }
 import ./deal { max_players, min_players }
 import ./game { Move }
@@ -12,7 +13,6 @@ const bot_check_interval = 500ms
 
 const seated_timeout = 1h  // How long a client may be silent in a room with no game going on.
 pub const silence_goodbye = "You've been silent for too long. Goodbye."
-const max_outbox_size = 64 << 10  // A client that falls further behind than this is disconnected.
 const output_added = tasks.Notify.new()
 
 // Joining, starting and leaving send the others a board or so, and can only be repeated by joining
@@ -24,14 +24,6 @@ const join_pace = BucketLimit { n: 1, per: 1s, burst: 4 * max_players }
 // carry on top of those joins. Most is shared, but each member has a little that nobody can use up.
 const room_talk_pace = BucketLimit { n: 200, per: 1s, burst: 6000 }
 const own_talk_pace = BucketLimit { n: 30, per: 1s, burst: 300 }
-
-pub type ClientId = Int
-
-// What a client has yet to be sent. If `is_last` is set, its connection ends after that.
-pub data Outbox { text: Text = "", is_last: Bool = false }
-
-// `silent_since` starts again at each whole line from the client, and whenever its game ends.
-type Client { outbox: Outbox = Outbox {}, room: Label? = none, silent_since: MonotonicTime }
 
 type Member { client: ClientId?, name: Label, talk: Bucket }  // A bot has no client.
 type Room { members: List<Member> = [], sitting: Sitting? = none, joins: Bucket, talk: Bucket }
@@ -81,11 +73,7 @@ pub fn Hall.take_outbox(edit self, id: ClientId) -> Outbox {
 }
 
 pub fn Hall.tell(edit self, edit tx: Tx, id: ClientId, message: Str) {
-  edit outbox = @clients.at_to_edit(id).outbox
-  if outbox.is_last { return }
-  outbox.is_last = outbox.text.size + message.size > max_outbox_size
-  outbox.text.add(if outbox.is_last { "You fell too far behind. Goodbye." } else { message })
-  outbox.text.push('\n')
+  @clients.at_to_edit(id).outbox.add(message)
   tx.wake_all(output_signal(id))
 }
 
