@@ -1,32 +1,17 @@
 // The state that all connections share: the rooms, their games, and each client's outbox.
 // A change runs on a draft, so one that fails or panics leaves the hall as it was.
-import rate_limit { Bucket, BucketLimit }
 import shared_state { SharedState, Table, Tx, Visitor }
 import tasks
 import ./client { Client, ClientId, Outbox }
 import ./command { Label, Refused, Remark }
-import ./deal { max_players, min_players }
 import ./game { Move }
-import ./sitting { Occupant, Sitting }
+import ./room { Room }
 
 const bot_check_interval = 500ms
 
 const seated_timeout = 1h  // How long a client may be silent in a room with no game going on.
 pub const silence_goodbye = "You've been silent for too long. Goodbye."
 const output_added = tasks.Notify.new()
-
-// Joining, starting and leaving send the others a board or so, and can only be repeated by joining
-// again. Seating a bot counts as a join. So this keeps a room from sending its members more than
-// they can read.
-const join_pace = BucketLimit { n: 1, per: 1s, burst: 4 * max_players }
-
-// Talk is limited for the same reason, in bytes as they're heard. It has about what a slow link can
-// carry on top of those joins. Most is shared, but each member has a little that nobody can use up.
-const room_talk_pace = BucketLimit { n: 200, per: 1s, burst: 6000 }
-const own_talk_pace = BucketLimit { n: 30, per: 1s, burst: 300 }
-
-type Member { client: ClientId?, name: Label, talk: Bucket }  // A bot has no client.
-type Room { members: List<Member> = [], sitting: Sitting? = none, joins: Bucket, talk: Bucket }
 
 pub shared port Shared = SharedState<Hall>
 
@@ -90,115 +75,38 @@ fn Hall.room_of(self, id: ClientId) -> Label fails Refused {
   @clients.at(id).room else fail Refused { reason: "You aren't in a room. Type: join ROOM NAME" }
 }
 
-// A newcomer has no talk saved up, or joining again would be a way around the limit.
-fn Member.new(client: ClientId?, name: Label) -> Member {
-  var talk = Bucket.full(own_talk_pace, Clock.monotonic())
-  _ = try_spend(edit talk, own_talk_pace, own_talk_pace.burst)
-  Member { client, name, talk }
-}
-
-fn Member.is_bot(self) -> Bool { @client is none }
-
-fn Room.clients(self) -> List<ClientId> {
-  claim every id in result { @members.any(member => member.client == id) }
-
-  @members.filter_map(member => member.client)
-}
-
-fn Room.roll_call(self) -> Text {
-  names = @members.map(member => "{member.name}{if member.is_bot() { " (bot)" } else { "" }}")
-  "Here: {names.join(", ")}."
-}
-
-fn Room.name_of(self, id: ClientId) -> Text {
-  claim @members.any(member => member.client == id and member.name == result)
-
-  (@members.first_where(member => member.client == id) else panic("not in their room")).name
-}
-
-fn Room.refuse_during_game(self) fails Refused {
-  if @sitting is not none {
-    fail Refused { reason: "That room is in the middle of a game." }
-  }
-}
-
-// Gives a person or a bot the last seat. In a full room, the newest bot makes way for a person.
-fn Hall.admit(edit self, edit tx: Tx, room_name: Str, newcomer: Member) fails Refused {
-  edit room = @rooms.at_to_edit(room_name)
-  room.refuse_during_game()
-  is_full = room.members.size == max_players
-  newest_bot = room.members.find_last_where(member => member.is_bot())
-  if is_full and (newcomer.is_bot() or newest_bot is none) {
-    fail Refused { reason: "That room is full." }
-  }
-
-  if room.members.any(member => member.name == newcomer.name) {
-    fail Refused { reason: "Someone in that room has that name." }
-  }
-
-  if room.joins.try_take(join_pace, Clock.monotonic()) is :wait(_) {
-    fail Refused { reason: "Too many have come and gone in that room. Try again in a second." }
-  }
-
-  if is_full and newest_bot is some(at) {
-    displaced = room.members.remove(at)
-    @tell_room(edit tx, room_name, "{displaced.name} gives up its seat.")
-  }
-
-  @rooms.at_to_edit(room_name).members.push(newcomer)
-}
-
 fn Hall.announce_arrival(edit self, edit tx: Tx, room_name: Str, arrival: Str) {
   room = @rooms.at(room_name)
-  prompt = if room.members.size >= min_players { " When all are here, type: start" } else { "" }
+  prompt = if room.has_enough_players() { " When all are here, type: start" } else { "" }
   @tell_room(edit tx, room_name, "{arrival} {room.roll_call()}{prompt}")
 }
 
 pub fn Hall.join(edit self, edit tx: Tx, id: ClientId, room_name: Label, name: Label)
     fails Refused {
   if @is_seated(id) { fail Refused { reason: "You're already in a room." } }
-  if not @rooms.has(room_name) {
-    now = Clock.monotonic()
-    room = Room { joins: Bucket.full(join_pace, now), talk: Bucket.full(room_talk_pace, now) }
-    @rooms.put(room_name, room)
+  if not @rooms.has(room_name) { @rooms.put(room_name, Room()) }
+  if @rooms.at_to_edit(room_name).admit(id, name) is some(displaced) {
+    for other in @rooms.at(room_name).clients() {
+      if other != id { @tell(edit tx, other, "{displaced} gives up its seat.") }
+    }
   }
 
-  @admit(edit tx, room_name, Member(id, name))
   @clients.at_to_edit(id).room = room_name
   @announce_arrival(edit tx, room_name, "{name} joins {room_name}.")
 }
 
 pub fn Hall.seat_bot(edit self, edit tx: Tx, id: ClientId, name: Label) fails Refused {
   room_name = @room_of(id)
-  @admit(edit tx, room_name, Member(none, name))
-  @announce_arrival(edit tx, room_name, "{@rooms.at(room_name).name_of(id)} seats {name}, a bot.")
+  edit room = @rooms.at_to_edit(room_name)
+  _ = room.admit(none, name)
+  @announce_arrival(edit tx, room_name, "{room.name_of(id)} seats {name}, a bot.")
 }
 
 pub fn Hall.dismiss_bot(edit self, edit tx: Tx, id: ClientId, name: Str) fails Refused {
   room_name = @room_of(id)
   edit room = @rooms.at_to_edit(room_name)
-  room.refuse_during_game()
-  at = room.members.find_where(member => member.is_bot() and member.name == name)
-    else fail Refused { reason: "There's no bot of that name here." }
-
-  _ = room.members.remove(at)
+  room.dismiss_bot(name)
   @tell_room(edit tx, room_name, "{room.name_of(id)} dismisses {name}. {room.roll_call()}")
-}
-
-fn try_spend(edit allowance: Bucket, pace: BucketLimit, size: Int) -> Bool {
-  decision = allowance.try_take_many(pace, Clock.monotonic(), size) catch _ {
-    panic("a full allowance has room for any line")
-  }
-
-  decision is :allowed
-}
-
-// Counts `size` bytes toward the room's limit, or else the speaker's. Returns false if neither has
-// room for them.
-fn Room.try_talk(edit self, id: ClientId, size: Int) -> Bool {
-  if @clients().size == 1 { return true }  // There's nobody else to flood.
-  edit speaker = @members.first_where(member => member.client == id) else panic("not in their room")
-  try_spend(edit @talk, room_talk_pace, size) or try_spend(edit speaker.talk, own_talk_pace, size)
 }
 
 // All the characters at which Unicode ends a line or a paragraph.
@@ -251,12 +159,10 @@ pub fn Hall.leave(edit self, edit tx: Tx, id: ClientId) fails Refused {
 fn Hall.vacate(edit self, edit tx: Tx, id: ClientId, room_name: Str) {
   @clients.at_to_edit(id).room = none
   edit room = @rooms.at_to_edit(room_name)
-  at = room.members.find_where(member => member.client == id) else panic("not in their room")
-  leaver = room.members.remove(at)
-  if room.members.all(member => member.is_bot()) { return @rooms.remove(room_name) }
-  news = "{leaver.name} leaves. {room.roll_call()}"
-  edit sitting = room.sitting else return @tell_room(edit tx, room_name, news)
-  sitting.leave(leaver.name)
+  leaver = room.remove(id)
+  if room.has_only_bots() { return @rooms.remove(room_name) }
+  news = "{leaver} leaves. {room.roll_call()}"
+  if room.sitting is none { return @tell_room(edit tx, room_name, news) }
   @report(edit tx, room_name, news)
 }
 
@@ -264,16 +170,7 @@ pub fn Hall.start(edit self, edit tx: Tx, id: ClientId) fails Refused {
   room_name = @room_of(id)
   seed = @seed else Random.below(Int.max_value())
   edit room = @rooms.at_to_edit(room_name)
-  if room.sitting is not none { fail Refused { reason: "The game has already started." } }
-  if room.members.size < min_players {
-    fail Refused {
-      reason: "A game needs at least {min_players} players. To add a bot, type: bot NAME",
-    }
-  }
-
-  players = room.members.map(member => Text(member.name))
-  occupants = room.members.map(member => if member.is_bot() { Occupant.bot } else { :person })
-  room.sitting = Sitting(seed, players, occupants)
+  room.start(seed)
   news = "{room.name_of(id)} starts the game. To learn it, type: rules"
   @report(edit tx, room_name, news)
 }
