@@ -1,7 +1,9 @@
-// The state that all connections share: the rooms, their games, and each client's outbox.
+// The state that all connections share, which is the clients and the rooms. A command comes here to
+// be passed to its room, and to have its news sent to those who should hear it.
 // A change runs on a draft, so one that fails or panics leaves the hall as it was.
-part talk
+part clocks, talk
 
+import clock
 import shared_state { SharedState, Table, Tx, Visitor }
 import tasks
 import ./client { Client, ClientId, Outbox }
@@ -9,10 +11,6 @@ import ./command { Label, Refused, Remark }
 import ./game { Move }
 import ./room { Room }
 
-const bot_check_interval = 500ms
-
-const seated_timeout = 1h  // How long a client may be silent in a room with no game going on.
-pub const silence_goodbye = "You've been silent for too long. Goodbye."
 const output_added = tasks.Notify.new()
 
 pub shared port Shared = SharedState<Hall>
@@ -155,52 +153,6 @@ pub fn Hall.play(edit self, edit tx: Tx, id: ClientId, move: Move) fails Refused
   @report(edit tx, room_name, news)
 }
 
-fn Hall.overdue_rooms(self, now: MonotonicTime) -> List<Text> {
-  @rooms.keys_where((_, room) => room.sitting is some(sitting) and sitting.is_overdue(now))
-}
-
-// Discards a card for a player who is out of time. They may have moved since their room was listed.
-fn Hall.hurry(edit self, edit tx: Tx, room_name: Str) {
-  edit room = @rooms.get_to_edit(room_name) else return
-  edit sitting = room.sitting else return
-  if not sitting.is_overdue(Clock.monotonic()) { return }
-  news = sitting.time_out()
-  @report(edit tx, room_name, news)
-}
-
-fn Hall.rooms_with_bot_due(self, now: MonotonicTime) -> List<Text> {
-  @rooms.keys_where((_, room) => room.sitting is some(sitting) and sitting.is_bot_due(now))
-}
-
-// Takes a bot's turn. Someone may have left since its room was listed.
-fn Hall.play_bot(edit self, edit tx: Tx, room_name: Str) {
-  edit room = @rooms.get_to_edit(room_name) else return
-  edit sitting = room.sitting else return
-  if not sitting.is_bot_due(Clock.monotonic()) { return }
-  news = sitting.play_bot()
-  @report(edit tx, room_name, news)
-}
-
-fn Hall.is_forgotten(self, client: Client, now: MonotonicTime) -> Bool {
-  room_name = client.room else return false
-  now - client.silent_since >= seated_timeout and @rooms.at(room_name).sitting is none
-}
-
-fn Hall.forgotten_clients(self, now: MonotonicTime) -> List<ClientId> {
-  @clients.keys_where((_, client) => @is_forgotten(client, now))
-}
-
-// Ends a forgotten client's connection, unless it has spoken or gone since it was listed. Its seat
-// is freed in the same change, so that no game can start with it in the meantime.
-fn Hall.hang_up(edit self, edit tx: Tx, id: ClientId) {
-  client = @clients.get(id) else return
-  if not @is_forgotten(client, Clock.monotonic()) { return }
-
-  @vacate(edit tx, id, client.room else panic("only a seated client is forgotten"))
-  @tell(edit tx, id, silence_goodbye)
-  @clients.at_to_edit(id).outbox.is_last = true
-}
-
 // Follows every change to a game. It restarts the turn's time and tells the room the news. Then it
 // shows each player their own board, or ends a game that's over.
 fn Hall.report(edit self, edit tx: Tx, room_name: Str, news: Str) {
@@ -216,45 +168,5 @@ fn Hall.report(edit self, edit tx: Tx, room_name: Str, news: Str) {
 
   for member in copy @rooms.at(room_name).members {
     if member.client is some(id) { @tell(edit tx, id, sitting.board_for(member.name)) }
-  }
-}
-
-// Runs in the background for as long as the server does.
-pub fn keep_time() { _ = tasks.all(play_bots, enforce_time_limits) }
-
-fn play_bots() {
-  while tasks.sleep(bot_check_interval) is :woke {
-    now = Clock.monotonic()
-    for room_name in shared_state.read(Shared, state => state.rooms_with_bot_due(now)) {
-      tasks.isolated(() => {
-        shared_state.change(Shared, (state, tx) => state.play_bot(edit tx, room_name))
-      }) catch why {
-        Log.line("couldn't take a bot's turn: {why}")
-      }
-
-      // Choosing a move takes milliseconds, so people are answered between one room and the next.
-      if not tasks.yield_now() { return }
-    }
-  }
-}
-
-fn enforce_time_limits() {
-  while tasks.sleep(1s) is :woke {
-    now = Clock.monotonic()
-    for room_name in shared_state.read(Shared, state => state.overdue_rooms(now)) {
-      tasks.isolated(() => {
-        shared_state.change(Shared, (state, tx) => state.hurry(edit tx, room_name))
-      }) catch why {
-        Log.line("couldn't end an overdue turn: {why}")
-      }
-    }
-
-    for id in shared_state.read(Shared, state => state.forgotten_clients(now)) {
-      tasks.isolated(() => {
-        shared_state.change(Shared, (state, tx) => state.hang_up(edit tx, id))
-      }) catch why {
-        Log.line("couldn't hang up on a silent client: {why}")
-      }
-    }
   }
 }

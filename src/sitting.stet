@@ -13,8 +13,8 @@ const away_warning = "You have 20 seconds. For the full 3 minutes, type: look"
 // Whoever ends a day may open the next, so a move that's sent twice isn't always out of turn.
 const repeat_time = 2s
 
-// A bot has to move 1 to 3 seconds into its turn. This and `bot_check_interval` leave a margin at
-// both ends, and most of it for a busy server.
+// A bot has to move 1 to 3 seconds into its turn. This and the interval in clocks.stet leave a
+// margin at both ends, and most of it for a busy server.
 const bot_pause = 1250ms
 
 // A person is away once they've run out of time, until they move or look.
