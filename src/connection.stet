@@ -3,7 +3,7 @@ import net
 import shared_state
 import tasks
 import server/listener
-import ./client { ClientId }
+import ./client { ClientId, Outbox }
 import ./command { BadLine, Command }
 import ./hall { Shared }
 
@@ -18,7 +18,7 @@ pub const options: listener.Options = listener.Options {
   limits: tasks.Limits { cpu: :per_slice(10s), memory: 4 << 20 },
 }
 
-type Line = whole(List<u8>) | too_long
+type Line = blank | request(Command) | bad(BadLine)
 
 // However the connection ends, even in a panic, its Session is dropped, and that frees its seat.
 unique type Session { id: ClientId } cleanup disconnect(id)
@@ -32,44 +32,42 @@ pub fn handle(edit connection: listener.Connection) {
   claim never uses network.io except [listener.Connection.read_line_or, listener.Connection.send]
 
   session = Session { id: shared_state.change(Shared, (state, _) => state.connect()) }
-  tell(session.id, welcome)
-  var has_sent_command = false
-  loop {
-    line = next_line(edit connection, session.id) else return
-    shared_state.change(Shared, (state, _) => state.restart_silence(session.id))
-    if line is :whole(bytes) and bytes.trim().is_empty() { continue }
-    request = parse(line) catch bad {
-      match bad {
-        :misused(advice) => refuse(session.id, advice)
-        :unknown => refuse(session.id, "That isn't a command. Type: help")
-        // This may be some other protocol. The listener itself hangs up on HTTP, TLS and STUN.
-        :too_long if not has_sent_command =>
-          return connection.send("No: That isn't a command. Reconnect, and type: help\n")
-        :too_long => refuse(session.id, "That line is too long.")
+  shared_state.change(Shared, (state, tx) => state.tell(edit tx, session.id, welcome))
+  var has_sent_command = false, read_ahead: Line? = none
+  while next_batch(edit connection, session.id, edit read_ahead) is some(batch) {
+    for line in batch {
+      // This may be some other protocol. The listener itself hangs up on HTTP, TLS and STUN.
+      if line is :bad(:too_long) and not has_sent_command {
+        return connection.send("No: That isn't a command. Reconnect, and type: help\n")
       }
 
-      continue
-    }
-
-    has_sent_command = true
-    run_or_refuse(session.id, request)
-
-    // Other connections may run in next_line. If a rival moved between the two copies of a move
-    // that's sent twice, both could be played.
-    if request is :play(_) and take_repeat(edit connection, request) {
-      run_or_refuse(session.id, request)
-    }
-
-    if request is :quit {
-      _ = send_outbox(edit connection, session.id)
-      return
+      if line is :request(_) { has_sent_command = true }
+      answer(session.id, line)
+      if line is :request(:quit) {
+        _ = send_outbox(edit connection, session.id)
+        return
+      }
     }
   }
 }
 
-fn parse(line: Line) -> Command fails BadLine {
-  :whole(bytes) = line else fail BadLine.too_long
-  command.parse(bytes)
+// Returns the next lines to run with no wait between them, or none if the connection has to end.
+// That's one line, or both copies of a move that arrive together. Other connections may run during
+// any read, and if a rival moved between the copies, both could be played. So both are read first.
+// If the second line is something else, it's left in `read_ahead` for the next call.
+fn next_batch(
+  edit connection: listener.Connection,
+  id: ClientId,
+  edit read_ahead: Line?,
+) -> List<Line>? {
+  line = read_ahead.take() else try next_line(edit connection, id)
+  if line is :request(:play(_)) and connection.buffered().has('\n') {
+    next = try next_line(edit connection, id)
+    if next == line { return [line, next] }
+    read_ahead = next
+  }
+
+  [line]
 }
 
 // Sends the client's messages until it types a line. Returns none if the connection has to end.
@@ -80,44 +78,60 @@ fn next_line(edit connection: listener.Connection, id: ClientId) -> Line? {
     is_seated = shared_state.read(Shared, state => state.is_seated(id))
     connection.idle_timeout = if is_seated { forever } else { unseated_timeout }
     connection.mark_idle()
-    line = connection.read_line_or(
-      max_line_size,
-      hall.output_signal(id),
-      () => shared_state.read(Shared, state => state.has_output(id)),
-    ) catch :too_long {
+    signal = hall.output_signal(id)
+    line = connection.read_line_or(max_line_size, signal, () => has_output(id)) catch :too_long {
       connection.skip(max_line_size)
       is_too_long = true
       continue
     }
 
     if line is some(bytes) {
-      return if is_too_long { :too_long } else { :whole(bytes) }
+      return if is_too_long { :bad(:too_long) } else { parse(bytes) }
     }
   }
 
   none
 }
 
-// Takes the next line, without waiting, if it has already arrived and is this same request.
-fn take_repeat(edit connection: listener.Connection, request: Command) -> Bool {
-  arrived = connection.buffered()
-  end = arrived.find('\n') else return false
-  line = arrived[..end].strip_suffix("\r") else arrived[..end]
-  if line.size > max_line_size { return false }
-  next = command.parse(line) catch _ { return false }
-  if next != request { return false }
-  connection.skip(end + 1)
-  true
+fn parse(bytes: [u8]) -> Line {
+  if bytes.trim().is_empty() { return :blank }
+  request = command.parse(bytes) catch bad { return :bad(bad) }
+  :request(request)
 }
+
+fn has_output(id: ClientId) -> Bool { shared_state.read(Shared, state => state.has_output(id)) }
 
 // Returns false if the connection has to end.
 fn send_outbox(edit connection: listener.Connection, id: ClientId) -> Bool {
-  outbox = shared_state.change(Shared, (state, _) => state.take_outbox(id))
+  // It's much cheaper to look in an empty outbox than to take it.
+  outbox = if has_output(id) {
+    shared_state.change(Shared, (state, _) => state.take_outbox(id))
+  } else {
+    Outbox {}
+  }
+
   connection.send(outbox.text)
   not outbox.is_last
 }
 
-fn run_or_refuse(id: ClientId, request: Command) {
+// Any line restarts the client's silence, even one that's blank or refused.
+fn answer(id: ClientId, line: Line) {
+  refusal: Text? = match line {
+    :blank => none
+    :request(request) => run(id, request)
+    :bad(:misused(advice)) => advice
+    :bad(:unknown) => "That isn't a command. Type: help"
+    :bad(:too_long) => "That line is too long."
+  }
+
+  shared_state.change(Shared, (state, tx) => {
+    state.restart_silence(id)
+    if refusal is some(reason) { state.tell(edit tx, id, "No: {reason}") }
+  })
+}
+
+// Returns the reason if the request is refused.
+fn run(id: ClientId, request: Command) -> Text? {
   shared_state.change(Shared, (state, tx) => match request {
     :join(room, player) => state.join(edit tx, id, room, player)
     :bot(name) => state.seat_bot(edit tx, id, name)
@@ -131,15 +145,11 @@ fn run_or_refuse(id: ClientId, request: Command) {
     :help => state.tell(edit tx, id, command.help)
     :quit => state.tell(edit tx, id, "Goodbye.")
   }) catch refused {
-    refuse(id, refused.reason)
+    return refused.reason
   }
-}
 
-fn tell(id: ClientId, message: Str) {
-  shared_state.change(Shared, (state, tx) => state.tell(edit tx, id, message))
+  none
 }
-
-fn refuse(id: ClientId, reason: Str) { tell(id, "No: {reason}") }
 
 // The listener calls this whenever a connection ends, unless `handle` returned normally.
 pub fn send_goodbye(socket: net.Conn, reason: listener.EndReason) {

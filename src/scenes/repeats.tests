@@ -167,3 +167,12 @@ test "lines that arrive with a move are each run once, in order, and none after 
     expect not receive("bob").contains("ann says: 2")
   })
 }
+
+// Their replies are more than an outbox holds, so they have to be sent as the lines are read.
+test "every move of a long burst is answered, whether or not it's a repeat" with scenarios {
+  pair = each("swap\nswap\n", "swap\ndiscard swap\n")
+  with_server(() => {
+    _ = start_game()
+    expect send("bob", pair.repeat(2000)) == not_your_turn.repeat(4000)
+  })
+}
