@@ -90,13 +90,13 @@ A turn:
 
 Your view, which is what your board is drawn from, has the real stock, queues, scores, day and turn, and your own cards, relatives and stools' guests.
 
-Secrets, in src/secrets.stet. None of these depends on your rivals' cards, their relatives or their stools' guests, or on the cards and days to come:
+Secrets, in src/game_checks/secrets.stet. None of these depends on your rivals' cards, their relatives or their stools' guests, or on the cards and days to come:
 
 - Your view.
 - Whether your move is refused, and why. That proof leaves out the refusal of a repeat.
 - The report of a turn, beyond what the rules reveal: the move, without its stool's guest, who comes up to each cart and whose relatives they are, and at the end of a day, everyone's relatives.
 
-A bot, in src/bot.stet and src/rehearsal.stet:
+A bot, in src/bot.stet and src/game_checks/rehearsal.stet:
 
 - The move that it chooses on its turn is never refused.
 - That move comes from its own view alone, so it doesn't depend on any of those secrets.

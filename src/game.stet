@@ -1,5 +1,7 @@
 // A whole game: hands, turns, scores and days. Its secrets are private to this module.
-part rehearsal, secrets, secrets_lemmas
+// All of its code that runs is in this file. The parts in game_checks/ only check it.
+part game_checks/terms, game_checks/reference_steps
+part game_checks/secrets, game_checks/secrets_lemmas, game_checks/rehearsal
 
 import random { Rng }
 import ./customer { Customer, Dumpling, Name }
@@ -90,13 +92,6 @@ pub type Game {
     }
   }
 
-// Nobody has been served yet, and each player has a whole family.
-spec fn is_new_day(game: Game) -> Bool {
-  game.market.served.is_empty() and every player in game.players {
-    player.relatives.size == 4 and player.relatives.all_distinct(name => name)
-  }
-}
-
 pub fn Game.new(seed: i128, player_count: PlayerCount) -> Game {
   claim is_new_day(result) and result.day == 1 and result.turn == 0
   claim result.players.size == player_count
@@ -108,94 +103,12 @@ pub fn Game.new(seed: i128, player_count: PlayerCount) -> Game {
   Game { players, market: first_day.market, rng }
 }
 
-// The hands differ only in one card, which was the one that the move needs.
-spec fn is_paid_for(move: Move, hand: [Card], new_hand: [Card]) -> Bool {
-  card: Card = match move {
-    :swap => :swap
-    :save(..) => :save
-    :invite(..) => :invite
-    :discard(discarded) => discarded
-  }
-
-  any at in 0..hand.size {
-    hand[at] == card and at < new_hand.size and new_hand == hand.with_item_at(at, new_hand[at])
-  }
-}
-
 table card_for(move: Move) -> Card {
   :swap          => :swap
   :save(..)      => :save
   :invite(..)    => :invite
   :discard(card) => card
 }
-
-spec fn worth(visit: Visit) -> Int {
-  if visit.bought is none { return 0 }
-  if visit.bought == visit.customer.first_choice { 3 } else { 1 }
-}
-
-// What a player with these relatives deserves for these visits.
-spec fn earned(relatives: [Name], visits: [Visit]) -> Int {
-  visits.sum(visit => if relatives.has(visit.customer.name) { worth(visit) } else { 0 })
-}
-
-spec fn credits_to(seat: Seat, relatives: [Name], visits: [Visit]) -> [Credit] {
-  visit = visits.last() else return []
-  earlier = credits_to(seat, relatives, visits[..visits.size - 1])
-  if not relatives.has(visit.customer.name) { return earlier }
-  earlier + [Credit { seat, relative: visit.customer.name, points: worth(visit) }]
-}
-
-// A credit for each visit of each player's relatives, in the order of the seats.
-spec fn credits_for(players: [Player], visits: [Visit]) -> [Credit] {
-  player = players.last() else return []
-  seat = players.size - 1
-  credits_for(players[..seat], visits) + credits_to(seat, player.relatives, visits)
-}
-
-spec fn still_waiting(market: Market, relatives: [Name]) -> [Name] {
-  relatives.filter(name => any person in market.crowd {
-    person.name == name and not market.served.has(person)
-  })
-}
-
-// The market once this player's card has done its work, before anyone is served. Only claims call
-// this and the next two, which check `act` and `serve`, and so mustn't be merged with them.
-fn after_move(market: Market, seat: Seat, move: Move) -> Market fails Objection {
-  var after = copy market
-  if move is :swap { after.swap_tails() }
-  if move is :save(guest, side, place) { after.save_place(guest, side, place, saver: seat) }
-  if move is :invite(guest, host) { after.invite(guest, host) }
-  after
-}
-
-// The market once a cart has served its front place, and what happened there.
-fn after_service(market: Market, side: Side) -> (Market, Service) {
-  var after = copy market
-  visits = after.serve(side)
-  if market.lanes[Int(side)].queue.first() is some(:stool(stool)) {
-    return (after, Service { side, stool_of: stool.saver, visits })
-  }
-
-  (after, Service { side, stool_of: none, visits })
-}
-
-fn after_both_serve(market: Market) -> (Market, [Service; 2]) {
-  (halfway, at_a) = after_service(market, :a)
-  (after, at_b) = after_service(halfway, :b)
-  (after, [at_a, at_b])
-}
-
-spec fn is_seen_as(move: Move, action: Action) -> Bool {
-  match move {
-    :swap => action == :swapped
-    :save(_, side, place) => action == :saved(side, place)
-    :invite(guest, host) => action == :invited(guest, host)
-    :discard(card) => action == :discarded(card)
-  }
-}
-
-spec fn places_in(market: Market) -> Int { market.lanes[0].queue.size + market.lanes[1].queue.size }
 
 // Makes a move, has both carts serve, and passes the turn on.
 pub fn Game.play(edit self, seat: Seat, move: Move) -> Turn fails Refusal {
@@ -318,6 +231,13 @@ pub fn Game.play(edit self, seat: Seat, move: Move) -> Turn fails Refusal {
   Turn { seat, action, services, credits, day_end }
 }
 
+// Why this move would be refused, or none if it would be played.
+pub fn refusal_of(game: Game, seat: Seat, move: Move) -> Refusal? {
+  var trial = copy game
+  _ = trial.play(seat, move) catch refusal { return refusal }
+  none
+}
+
 pub fn act(edit market: Market, seat: Seat, move: Move) -> Action fails Objection {
   match move {
     :swap => {
@@ -398,12 +318,6 @@ fn score(edit players: [Player], visits: [Visit]) -> List<Credit> {
   credits
 }
 
-spec fn next_deal(game: Game) -> Deal {
-  var rng = game.rng
-  dealt = deal.deal(edit rng, game.players.size)
-  dealt
-}
-
 // There's a day for each player, so that each goes first once.
 fn Game.end_day(edit self) -> DayEnd {
   claim result.day == old @day and result.unserved.size == @players.size
@@ -432,25 +346,6 @@ fn Game.end_day(edit self) -> DayEnd {
   @turn = next_to_play(@players, @day)
   @day += 1
   day_end
-}
-
-spec fn has_two_present(players: [Player]) -> Bool {
-  any one in 0..players.size {
-    any other in 0..one { not players[one].has_left and not players[other].has_left }
-  }
-}
-
-// Going around the table from a seat, `turn` skips just those who have left. It's none if there's
-// nobody to play against.
-spec fn is_next(players: [Player], from: Int, turn: Seat?) -> Bool {
-  seat = turn else return not has_two_present(players)
-  has_two_present(players)
-    and seat < players.size
-    and not players[seat].has_left
-    and every at, player in players {
-      is_skipped = if from <= seat { from <= at < seat } else { from <= at or at < seat }
-      if is_skipped { player.has_left }
-    }
 }
 
 // The first player who's still here, from a seat onward. It's none if too few are left to play.
@@ -497,20 +392,6 @@ pub fn Game.winners(self) -> List<Seat> {
   seats = seats_present(@players)
   best = seats.map(seat => @players[seat].score).max()
   seats.filter(seat => @players[seat].score == best)
-}
-
-// The lane's real stock and queue, in which this seat's own stools show their guests.
-spec fn is_shown_truly(lane: Lane, seen: SeenLane, seat: Seat) -> Bool {
-  seen.stock == lane.stock
-    and seen.queue.size == lane.queue.size
-    and every at, place in seen.queue {
-      match place {
-        :customer(person) => lane.queue[at] == :customer(person)
-        :own_stool(guest) =>
-          lane.queue[at] is :stool(stool) and stool.saver == seat and stool.guest.name == guest
-        :stool(saver) => lane.queue[at] is :stool(stool) and stool.saver == saver and saver != seat
-      }
-    }
 }
 
 pub fn Game.view(self, seat: Seat) -> View {

@@ -49,12 +49,6 @@ pub proof fn view_keeps_secrets(one: Game, other: Game, seat: Seat) {
   claim one.view(seat) == other.view(seat)
 }
 
-pub fn refusal_of(game: Game, seat: Seat, move: Move) -> Refusal? {
-  var trial = copy game
-  _ = trial.play(seat, move) catch refusal { return refusal }
-  none
-}
-
 // Nor does whether a move is refused, or why, so a player can't find a secret by trying moves.
 pub proof fn refusals_keep_secrets(one: Game, other: Game, seat: Seat, move: Move) {
   require games_look_alike(one, other, seat)
