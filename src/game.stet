@@ -1,6 +1,6 @@
 // A whole game: hands, turns, scores and days. Its secrets are private to this module.
 // All of its code that runs is in this file. The parts in game_checks/ only check it.
-part game_checks/terms, game_checks/reference_steps
+part game_checks/terms, game_checks/reference_steps, game_checks/move_lemmas
 part game_checks/secrets, game_checks/secrets_lemmas, game_checks/rehearsal
 
 import random { Rng }

@@ -1,5 +1,5 @@
 // Proves that what a player is shown doesn't depend on their rivals' secrets. Each proof compares
-// two games that differ only in those. The lemmas that they rest on are in secrets_lemmas.stet.
+// two games that differ only in those. They rest on secrets_lemmas.stet and move_lemmas.stet.
 part of game
 
 // The places are the same, unless they're a rival's stools for different guests.
