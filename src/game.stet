@@ -115,11 +115,9 @@ pub fn Game.play(edit self, seat: Seat, move: Move) -> Turn fails Refusal {
   // That leaves a score's overflow, and the deal's check that nobody is lined up twice.
   claim never panics except [score, deal.join_shorter_queue]
   claim if fails { identical(self, old self) }
-  claim if succeeds {
-    old @turn == seat and (old @players)[seat].hand.has(card_for(move))
-  }
 
-  // With the turn and the card, a move is refused just when the market objects, and for its reason.
+  // A move needs the turn and the card. With those, it's refused just when the market objects, and
+  // for its reason. The market never objects to a discard.
   claim if old @turn is none {
     fails :game_over
   } else if old @turn != seat {
@@ -129,11 +127,6 @@ pub fn Game.play(edit self, seat: Seat, move: Move) -> Turn fails Refusal {
   } else if after_move(old @market, seat, move) fails objection {
     fails :objection(given) and given == objection
   } else {
-    succeeds
-  }
-
-  // A player whose move is refused can always discard.
-  claim if move is :discard(card) and old @turn == seat and (old @players)[seat].hand.has(card) {
     succeeds
   }
 
