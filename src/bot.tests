@@ -3,7 +3,7 @@ import ./board
 import ./deal { PlayerCount }
 import ./game { Game, SeenPlace }
 
-// The second player's view of the ticket's game, once Ann has made the first move.
+// The second player's view of a game for two with seed 1, once the first has made this move.
 fn view_after(move: Move) -> View {
   var game = Game(1, 2)
   _ = game.play(0, move)
@@ -63,7 +63,8 @@ fn is_legal(game: Game, move: Move) -> Bool {
   true
 }
 
-// A slow model of the ticket's rule. It moves the places of a board about, and uses no Market.
+// A slow model of the rule for a bot's choice, which README.md gives. It moves the places of a
+// board about, and uses no Market.
 type Model { view: View, own: Int = 0, others: Int = 0 }
 
 fn Model.find(self, name: Name) -> (Int, Int)? {
@@ -123,7 +124,8 @@ fn Model.is_day_over(self) -> Bool {
   }))
 }
 
-// The ticket's three tests of a move, in order. Less is better.
+// Moves are ranked by the bot's own points, then by other customers' points, and then with discards
+// first. Less is better.
 fn rank(view: View, move: Move) -> (Int, Int, Int) {
   var model = Model { view }
   model.make(move)
@@ -151,7 +153,7 @@ fn game_under_way(seed: Int, player_count: PlayerCount, edit rng: Rng) -> Game {
   game
 }
 
-test "a bot's move is legal, and no legal move is better by the ticket's rule" (
+test "a bot's move is legal, and no legal move ranks better in a slow model" (
   seed: Int,
   player_count: PlayerCount,
 ) {

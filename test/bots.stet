@@ -3,21 +3,15 @@
 // three seconds, and every command has to be answered within one.
 import exec
 import net
-import settings
 import tasks
 import server/listener
+import ./built_server
 
 const room_count = 100
 const turn_count = 10
 
 fn main() {
-  program = Env.get("PROGRAM") else panic("PROGRAM isn't set")
-  port = settings.port("PORT") else panic("PORT isn't set")
-  command = exec.any_program(program, ["--listen", "127.0.0.1:{port}"])
-  :started(server) = exec.start(command, exec.Start { output: :pipe, error: :inherit })
-    else panic("the server didn't start")
-  if Exec.stream(server, :output)?.next() is none { panic("the server didn't start") }
-
+  (server, port) = built_server.start()
   _ = tasks.all(
     () => tasks.map_index(room_count, room => play(port, room)),
     () => keep_asking(port),

@@ -3,9 +3,9 @@
 // their seat, be heard, and have no more to catch up on than the limit on talk allows.
 import exec
 import net
-import settings
 import tasks
 import server/listener
+import ./built_server
 
 const room_count = 20
 const batch_count = 100
@@ -13,13 +13,7 @@ const batch_size = 100
 const text = "x".repeat(252)
 
 fn main() {
-  program = Env.get("PROGRAM") else panic("PROGRAM isn't set")
-  port = settings.port("PORT") else panic("PORT isn't set")
-  command = exec.any_program(program, ["--listen", "127.0.0.1:{port}"])
-  :started(server) = exec.start(command, exec.Start { output: :pipe, error: :inherit })
-    else panic("the server didn't start")
-  if Exec.stream(server, :output)?.next() is none { panic("the server didn't start") }
-
+  (server, port) = built_server.start()
   _ = tasks.map_index(room_count, room => flood(port, room))
   _ = exec.stop(server, :term, 10s)
 }

@@ -3,22 +3,16 @@
 // told.
 import exec
 import net
-import settings
 import tasks
 import unix
 import server/listener
+import ./built_server
 
 const room_count = 40
 const seats = 5
 
 fn main() {
-  program = Env.get("PROGRAM") else panic("PROGRAM isn't set")
-  port = settings.port("PORT") else panic("PORT isn't set")
-  command = exec.any_program(program, ["--listen", "127.0.0.1:{port}"])
-  :started(server) = exec.start(command, exec.Start { output: :pipe, error: :inherit })
-    else panic("the server didn't start")
-  if Exec.stream(server, :output)?.next() is none { panic("the server didn't start") }
-
+  (server, port) = built_server.start()
   endings = tasks.map_index(room_count * seats, i => play(port, i / seats, "p{i % seats}"))
   for room in endings.chunks(seats) {
     if room.any(ending => ending != room[0]) { panic("a room disagrees on how its game ended") }
